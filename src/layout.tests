@@ -1,0 +1,17 @@
+fn neighbors(layout: Layout, letter: Letter) -> List<Letter> {
+  alphabet.filter(other => layout.are_neighbors(letter, other))
+}
+
+test "a key's neighbors are the keys that touch it" {
+  expect neighbors(:qwerty, 'g') == "bfhtvy".bytes
+  expect neighbors(:qwerty, 'e') == "drsw".bytes
+  expect neighbors(:qwerty, 'a') == "qswz".bytes
+  expect neighbors(:qwerty, 'p') == "lo".bytes
+  expect neighbors(:qwerty, 'm') == "jkn".bytes
+}
+
+test "a layout has each letter once" {
+  layout = each(Layout.all)
+  keys = layout.rows.join("")
+  for letter in alphabet { expect keys.bytes.count(key => key == letter) == 1 }
+}
