@@ -1,0 +1,17 @@
+test "every answer is two or more plain letters, and is listed once in its category" {
+  for category in built_in {
+    expect Set.of(category.words).size == category.words.size
+    for word in category.words {
+      expect word.size >= 2 and word.bytes.all(byte => byte is 'a'..='z')
+    }
+  }
+}
+
+test "every category has a hundred answers, and one without each vowel" {
+  for category in built_in {
+    expect category.words.size >= 100
+    for vowel in "aeiou".bytes { expect category.words.any(word => not word.bytes.has(vowel)) }
+  }
+}
+
+test "a name of two words is run together" { expect built_in[0].words.has("polarbear") }
