@@ -33,8 +33,15 @@ pub fn Keyboard.can_type(self, word: Str) -> Bool {
   word.bytes.all(byte => Letter.of(byte) is some(key) and not @is_melted(key))
 }
 
-// Returns the keyboard a turn later. The heat that it has spreads and fades, and the word adds
-// more.
+pub fn Keyboard.first_melted(self, word: Str) -> Letter? {
+  for byte in word.bytes {
+    if Letter.of(byte) is some(key) and @is_melted(key) { return key }
+  }
+
+  none
+}
+
+// Returns the keyboard a turn later. Its old heat spreads and fades, and the word adds more.
 pub fn Keyboard.after(self, word: Str) -> Keyboard {
   // Lava never turns back into a key.
   claim every key: Letter {

@@ -1,0 +1,130 @@
+// The rules of one game: what's asked for, which words are accepted, and when it's over.
+import random
+import ./categories { Category }
+import ./keyboard { Keyboard, melting_point }
+import ./layout { Layout, Letter }
+
+pub type Game {
+  categories: Frozen<List<Category>>,
+  pub readonly keyboard: Keyboard,
+  pub readonly used: List<Text>,
+  // The position of the category that's asked for, or none once the game is over.
+  asked: Size?,
+  // Those that have been asked for in this round, which ends when all have had a turn.
+  round: List<Size>,
+  rng: random.Rng,
+}
+  // The category that's asked for can be answered.
+  claim if @asked is some(at) {
+    at < @categories.size and has_answer(@categories[at], @keyboard, @used)
+  }
+  // The game goes on for as long as any category can be.
+  claim if @asked is none {
+    every category in @categories { not has_answer(category, @keyboard, @used) }
+  }
+  // No word counts twice.
+  claim every word in @used { @used.count(other => other == word) == 1 }
+
+spec fn is_playable(word: Str, keyboard: Keyboard, used: [Text]) -> Bool {
+  not used.has(word) and every byte in word.bytes {
+    Letter.of(byte) is some(key) and keyboard.heat(key) < melting_point
+  }
+}
+
+spec fn has_answer(category: Category, keyboard: Keyboard, used: [Text]) -> Bool {
+  any word in category.words { is_playable(word, keyboard, used) }
+}
+
+pub type Refusal = game_over | melted(Letter) | already_used | not_listed
+
+pub fn Game.new(take categories: Frozen<List<Category>>, layout: Layout, seed: Int) -> Game {
+  keyboard = Keyboard.new(layout)
+  var round = List<Size>(), rng = random.new(seed)
+  asked = draw_next(answerable(categories, keyboard, []), edit round, edit rng)
+  Game { categories, keyboard, used: [], asked, round, rng }
+}
+
+// Returns the category that's asked for, or none if the game is over.
+pub fn Game.category(self) -> read Category? { @categories[try @asked] }
+
+// Returns why this word would be refused, or none if it would be accepted.
+pub fn Game.refusal(self, word: Str) -> Refusal? {
+  category = @category() else return :game_over
+  if @keyboard.first_melted(word) is some(key) { return :melted(key) }
+  if @used.has(word) { return :already_used }
+  if not category.words.has(word) or not @keyboard.can_type(word) { return :not_listed }
+  none
+}
+
+// Returns the keyboard as it would be once this word was played.
+pub fn Game.preview(self, word: Str) -> Keyboard {
+  if @refusal(word) is none { @keyboard.after(word) } else { @keyboard }
+}
+
+// Takes a turn, or fails with a Refusal.
+pub fn Game.play(edit self, word: Str) {
+  claim succeeds
+    == (old @asked is some(at)
+      and (old @categories)[at].words.has(word)
+      and is_playable(word, old @keyboard, old @used))
+
+  claim if fails { identical(self, old self) }
+  claim @keyboard == (old self).preview(word)
+  claim if succeeds {
+    @keyboard == (old @keyboard).after(word) and @used == old @used + [word]
+  }
+
+  claim identical(@categories, old @categories)
+
+  // Words that need lava never get through, and nothing brings a melted key back.
+  claim every key: Letter {
+    if (old @keyboard).is_melted(key) {
+      @keyboard.is_melted(key) and (fails or not word.bytes.has(key))
+    }
+  }
+
+  if @refusal(word) is some(refusal) { fail refusal }
+  @keyboard = @keyboard.after(word)
+  @used.push(word)
+  @asked = draw_next(answerable(@categories, @keyboard, @used), edit @round, edit @rng)
+}
+
+fn can_play(word: Str, keyboard: Keyboard, used: [Text]) -> Bool {
+  claim result == is_playable(word, keyboard, used)
+
+  keyboard.can_type(word) and not used.has(word)
+}
+
+// Returns the positions of the categories that still have an answer.
+fn answerable(categories: [Category], keyboard: Keyboard, used: [Text]) -> List<Size> {
+  claim every at in result {
+    at < categories.size and has_answer(categories[at], keyboard, used)
+  }
+
+  claim if result.is_empty() {
+    every category in categories { not has_answer(category, keyboard, used) }
+  }
+
+  var positions = List<Size>()
+  for at, category in categories {
+    if category.words.any(word => can_play(word, keyboard, used)) { positions.push(at) }
+  }
+
+  positions
+}
+
+// Chooses one that hasn't had its turn in this round. If all have, it starts another round, and
+// only repeats the last one if there's no other.
+fn draw_next(choices: [Size], edit round: List<Size>, edit rng: random.Rng) -> Size? {
+  claim if result is some(chosen) { choices.has(chosen) } else { choices.is_empty() }
+
+  var fresh = choices.filter(choice => not round.has(choice))
+  if fresh.is_empty() {
+    fresh = choices.filter(choice => round.last() != some(choice))
+    round.clear()
+  }
+
+  chosen = try (rng.choice(fresh) else choices.first())
+  round.push(chosen)
+  chosen
+}

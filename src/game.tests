@@ -1,0 +1,93 @@
+import ./categories { built_in }
+
+fn game_of(lists: [Str], seed: Int = 0) -> Game {
+  Game.new(
+    Frozen.of(lists.map(list => Category {
+      call: list,
+      words: list.words().map(word => "{word}"),
+    })),
+    :qwerty,
+    seed,
+  )
+}
+
+test "a word that needs a melted key is refused, and adds no heat" {
+  var game = game_of(["banana papaya pear fig"])
+  game.play("banana")
+  game.play("papaya")
+  before = game.keyboard
+  expect game.play("pear") fails :melted('a')
+  expect game.keyboard == before and game.preview("pear") == before
+  game.play("fig")
+}
+
+test "a word has to be whole and in the list" {
+  var game = game_of(["cat dog"])
+  expect game.play(each("", "ca", "cats", "CAT", "cow")) fails :not_listed
+  expect game.keyboard == Keyboard.new(:qwerty) and game.used.is_empty()
+}
+
+test "a word that's in two categories can be used in only one" {
+  var game = game_of(["orange fig", "orange red"], each(0..4))
+  game.play("orange")
+  expect game.play("orange") fails :already_used
+}
+
+test "a word may melt a key that it needs, and the game ends when no answer is left" {
+  var game = game_of(["banana papaya pear"])
+  game.play("banana")
+  game.play("papaya")
+  expect game.category() is none
+  expect game.play("pear") fails :game_over
+}
+
+test "a game with nothing to ask for is over from the start" {
+  expect game_of([]).category() is none and game_of([""]).category() is none
+}
+
+test "each category has a turn in a round, and none comes twice running" (seed: Int) {
+  var game = game_of(["q w e", "i o p", "z x c"], seed), calls = List<Text>()
+  while game.category() is some(category) {
+    expect calls.last() != some(category.call)
+    calls.push(category.call)
+    word = category.words.first_where(word => not game.used.has(word)) else panic("no answer")
+    game.play(copy word)
+  }
+
+  expect calls.size == 9
+  for round in calls.chunks(3) { expect Set.of(round).size == 3 }
+}
+
+// This looks for answers without any of the game's helpers.
+fn plain_answers(game: Game, category: Category) -> List<Text> {
+  lava = layout.alphabet.filter(key => game.keyboard.heat(key) >= 100)
+  category.words.filter(
+    word => not game.used.has(word) and not lava.any(key => word.bytes.has(key))
+  )
+}
+
+test "a careless player gets a short game, which ends only when nothing can be typed" {
+  seed = each(0..20)
+  var game = Game.new(Frozen.of(built_in), :qwerty, seed), rng = random.new(seed)
+  while game.category() is some(category) {
+    word = rng.choice(plain_answers(game, category)) else panic("it can't be answered")
+    preview = game.preview(word)
+    game.play(word)
+    expect game.keyboard == preview
+  }
+
+  expect built_in.all(category => plain_answers(game, category).is_empty())
+  expect 8 <= game.used.size <= 50
+}
+
+test "a player who lets hot keys cool lasts much longer" {
+  var game = Game.new(Frozen.of(built_in), :qwerty, each(0..3))
+  for _ in 0..60 {
+    category = game.category() else panic("it's over already")
+    answers = plain_answers(game, category)
+    coolest = answers.min_by(word => word.bytes.sum(byte => game.keyboard.heat(Letter(byte)) + 20))
+    game.play(coolest else panic("it can't be answered"))
+  }
+
+  expect game.category() is not none
+}
