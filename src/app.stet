@@ -1,6 +1,46 @@
 // The state of the interface, and what the player can do to it.
-import ./layout { Layout }
+import ./categories { Category }
+import ./game { Game, Refusal }
+import ./layout { Layout, Letter }
 
-pub data App { layout: Layout }
+// What came of the last Enter. It's shown until the player types again.
+pub type Notice = refused(Refusal) | accepted(word: Text, melted: List<Letter>)
 
-pub fn App.new() -> App { App { layout: :qwerty } }
+pub type App {
+  pub readonly game: Game,
+  pub readonly draft: Text = "",
+  pub readonly notice: Notice? = none,
+}
+
+pub fn App.new(take categories: Frozen<List<Category>>, layout: Layout, seed: Int) -> App {
+  App { game: Game.new(categories, layout, seed) }
+}
+
+// Only letters count, so "Polar bear" is typed as polarbear.
+pub fn App.type_char(edit self, char: Char) {
+  letter = Letter.of(Int(char.lower_ascii())) else return
+  @draft.push(letter)
+  @notice = none
+}
+
+pub fn App.erase_letter(edit self) {
+  _ = @draft.pop()
+  @notice = none
+}
+
+pub fn App.erase_word(edit self) {
+  @draft.clear()
+  @notice = none
+}
+
+// A word that's refused stays, so that it can be corrected.
+pub fn App.submit(edit self) {
+  if @draft.is_empty() { return }
+  before = @game.keyboard
+  @game.play(@draft) catch refusal {
+    @notice = :refused(refusal)
+    return
+  }
+
+  @notice = :accepted(replace(edit @draft, ""), @game.keyboard.melted_since(before))
+}

@@ -41,6 +41,10 @@ pub fn Keyboard.first_melted(self, word: Str) -> Letter? {
   none
 }
 
+pub fn Keyboard.melted_since(self, earlier: Keyboard) -> List<Letter> {
+  alphabet.filter(key => @is_melted(key) and not earlier.is_melted(key))
+}
+
 // Returns the keyboard a turn later. Its old heat spreads and fades, and the word adds more.
 pub fn Keyboard.after(self, word: Str) -> Keyboard {
   // Lava never turns back into a key.

@@ -7,10 +7,15 @@ import screen_io { ScreenIo }
 import terminal
 import extra/term_ui as ui
 import ./app { App }
+import ./categories
 import ./view
 
 // A word game in which the keys that you press heat up and melt.
-data Options is cli.Cli {}
+data Options {
+  seed: Int?,  // call the categories in an order that can be repeated
+}
+
+Options is cli.Cli { seed as "--seed N" }
 
 // How long the program has to finish after a signal such as SIGTERM.
 const time_to_stop = 5s
@@ -29,8 +34,9 @@ fn run_on_screen(edit app: App) -> ui.Ending {
 }
 
 fn main() -> u8 {
-  _ = cli.read<Options>("lava") catch e { return cli.report(e) }
-  var app = App.new()
+  options = cli.read<Options>("lava") catch e { return cli.report(e) }
+  seed = options.seed else Random.below(1 << 32)
+  var app = App.new(Frozen.of(categories.built_in), :qwerty, seed)
   ending = run_on_screen(edit app) catch e {
     return io.report(1, "lava: can't use the terminal: {e}")
   }
