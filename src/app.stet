@@ -1,6 +1,7 @@
 // The state of the interface, and what the player can do to it.
 import ./categories { Category }
 import ./game { Game, Refusal }
+import ./keyboard { Keyboard }
 import ./layout { Layout, Letter }
 
 // What came of the last Enter. It's shown until the player types again.
@@ -33,12 +34,16 @@ pub fn App.erase_word(edit self) {
   @notice = none
 }
 
+// Returns the keyboard as Enter would leave it.
+pub fn App.preview(self) -> Keyboard { @game.preview(@draft) }
+
 // A word that's refused stays, so that it can be corrected.
 pub fn App.submit(edit self) {
-  if @draft.is_empty() { return }
+  claim @game.keyboard == (old self).preview()
+
   before = @game.keyboard
   @game.play(@draft) catch refusal {
-    @notice = :refused(refusal)
+    if not @draft.is_empty() { @notice = :refused(refusal) }
     return
   }
 

@@ -1,6 +1,6 @@
 // Draws the floor, which is a picture of the keyboard.
 import extra/tui { Color, Frame, Style }
-import ./keyboard { Heat, Keyboard }
+import ./keyboard { Heat, Keyboard, melting_point }
 import ./layout { Layout, Letter, alphabet, capital, key_quarters }
 
 const key_columns = 7
@@ -13,14 +13,25 @@ const degrees_between_glows = 25
 // From here up, a key is too bright for white lettering.
 const bright_heat = 65
 
+const warning_style = Style { color: :rgb(255, 255, 255), background: :rgb(215, 0, 0), bold: true }
 const lava_style = Style { color: :rgb(255, 120, 0), background: :rgb(150, 12, 0) }
 
-pub fn picture(keyboard: Keyboard) -> Frame {
+const runner = "☻"
+const footprint = "•"
+const max_marks = 3
+
+// Shows the word's run across the keyboard, and the preview of what it will leave behind.
+pub fn picture(keyboard: Keyboard, word: Str, preview: Keyboard) -> Frame {
   layout = keyboard.layout
   right = alphabet.map(key => corner(layout, key).0).max() else panic("there are letters")
   var frame = Frame.new((right + key_columns, layout.rows.size * key_rows))
   for key in alphabet {
-    tile = if keyboard.is_melted(key) { lava(key) } else { keycap(key, keyboard.heat(key)) }
+    tile = if keyboard.is_melted(key) {
+      lava(key, marks(word, key))
+    } else {
+      keycap(key, marks(word, key), keyboard.heat(key), preview.heat(key))
+    }
+
     (column, row) = corner(layout, key)
     frame.put_frame(column, row, tile)
   }
@@ -34,17 +45,36 @@ fn corner(layout: Layout, key: Letter) -> (Int, Int) {
   (place.quarters * key_columns / key_quarters, place.row * key_rows)
 }
 
-fn keycap(key: Letter, heat: Heat) -> Frame {
+// Each press leaves a footprint, and the runner stands on the last.
+fn marks(word: Str, key: Letter) -> Text {
+  presses = min(word.bytes.count(byte => byte == key), max_marks)
+  if word.bytes.last() == some(key) {
+    footprint.repeat(presses - 1) + runner
+  } else {
+    footprint.repeat(presses)
+  }
+}
+
+fn reading(now: Heat, next: Heat) -> Text {
+  if next == melting_point { return "MELTS" }
+  if next == now {
+    "{now}° ".pad_start(5)
+  } else {
+    "{now}".pad_start(2) + "→" + "{next}".pad_end(2)
+  }
+}
+
+fn keycap(key: Letter, marks_on_key: Str, now: Heat, next: Heat) -> Frame {
   var tile = Frame.new((key_columns, key_rows))
-  color = glow_color(heat)
+  color = glow_color(next)
   for row, edge in ["▗▄▄▄▄▄▖", "▐     ▌", "▐     ▌", "▝▀▀▀▀▀▘"] {
     tile.put(0, row, edge, Style { color })
   }
 
-  ink: Color = if heat >= bright_heat { :rgb(0, 0, 0) } else { :rgb(255, 255, 255) }
+  ink: Color = if next >= bright_heat { :rgb(0, 0, 0) } else { :rgb(255, 255, 255) }
   face = Style { color: ink, background: color }
-  tile.put(1, 1, " {capital(key)}   ", Style { ..face, bold: true })
-  tile.put(1, 2, "{heat}° ".pad_start(5), face)
+  tile.put(1, 1, " {capital(key)}{marks_on_key.pad_start(max_marks)}", Style { ..face, bold: true })
+  tile.put(1, 2, reading(now, next), if next == melting_point { warning_style } else { face })
   tile
 }
 
@@ -60,9 +90,10 @@ fn glow_color(heat: Heat) -> Color {
 }
 
 // A pool fills the gaps around its key, so that neighboring pools run together.
-fn lava(key: Letter) -> Frame {
+fn lava(key: Letter, marks_on_key: Str) -> Frame {
   var tile = Frame.new((key_columns, key_rows))
   for row in 0..key_rows { tile.put(0, row, "~".repeat(key_columns), lava_style) }
   tile.put(1, 1, " {Char(key)} ", lava_style)
+  tile.put(key_columns - 1 - marks_on_key.char_count(), 1, marks_on_key, warning_style)
   tile
 }

@@ -10,6 +10,7 @@ const title_style = Style { color: :numbered(202), bold: true }
 const strong = Style { bold: true }
 const faint = Style { dim: true }
 const good = Style { color: :green }
+const caution = Style { color: :yellow, bold: true }
 const bad = Style { color: :red, bold: true }
 
 // This runs again after every key or timer, so change the state only inside a handler.
@@ -36,7 +37,7 @@ pub fn show(edit app: App) {
   }
 
   centered("")
-  picture = floor.picture(app.game.keyboard)
+  picture = floor.picture(app.game.keyboard, app.draft, app.preview())
   ui.canvas(height: :fixed(picture.rows), (edit frame) => {
     frame.put_frame(max(frame.columns - picture.columns, 0) / 2, 0, picture)
   })
@@ -88,7 +89,20 @@ fn status_line(app: App) -> Run {
       text: "Every letter heats its key. At 100° it melts for good.",
       style: faint,
     }
-    none => Run { text: "" }
+    none if app.draft.is_empty() => Run { text: "" }
+    none => forecast(app)
+  }
+}
+
+// Says what Enter would do with the draft.
+fn forecast(app: App) -> Run {
+  match app.game.refusal(app.draft) {
+    some(:not_listed) => Run { text: "Not an answer yet…", style: faint }
+    some(refusal) => Run { text: reason(app, refusal), style: bad }
+    none => match app.preview().melted_since(app.game.keyboard) {
+      [] => Run { text: "Safe. Press Enter to run.", style: good }
+      keys => Run { text: "Careful: this will melt {key_names(keys)}.", style: caution }
+    }
   }
 }
 

@@ -1,5 +1,6 @@
 // A Session runs the view with no terminal.
-import ./categories { Category }
+import random
+import ./categories { Category, built_in }
 
 // Returns a game with one category.
 fn app_with(answers: Str) -> App {
@@ -69,4 +70,58 @@ test "a screen of any size can be drawn" (columns: u8, rows: u8) {
   session.send_keys("banana\rpapaya\rfig")
   _ = render(edit session, edit app)
   expect app.draft == "fig"
+}
+
+test "the runner leaves footprints, and nothing is forecast until the word is an answer" {
+  screen = screen_after("banan")
+  expect screen.contains("▐ B  •▌▐ N •☻▌") and screen.contains("▐ A ••▌")
+  expect screen.contains("Not an answer yet") and not screen.contains("→")
+}
+
+test "an answer shows each key's new heat before it's played" {
+  screen = screen_after("kiwi")
+  expect screen.contains("▐ 0→8 ▌▐ 0→44▌▐ 0→12▌") and screen.contains("Safe.")
+}
+
+test "the preview warns of a melt, and erasing the word avoids it" {
+  screen = screen_after("banana\rpapaya")
+  expect screen.contains("MELTS") and screen.contains("Careful: this will melt A.")
+  expect screen_after("banana\rpapaya\x15pear\r").contains("PEAR made it across.")
+}
+
+test "a word that would be refused previews no heat" {
+  screen = screen_after(each("banana\rpapaya\rpear", "fig\rfig"))
+  expect not screen.contains("→") and not screen.contains("MELTS")
+}
+
+// Reads a key's last number off the screen, as a player would. It's none for lava, or for a key
+// that is about to be.
+fn shown_heat(screen: Str, key: Letter) -> Int? {
+  lines = screen.lines()
+  for row, line in lines {
+    (left, some(_)) = line.cut_text("▐ {capital(key)}") else continue
+    start = left.char_count() + 1
+    face = lines[row + 1].char_list()[start..start + 5].map(char => "{char}").join("")
+    if face == "MELTS" { return none }
+    number = face.cut_text("→").1 else face.replace("°", "")
+    return number.trim().to_int() else panic("a key shows {face}")
+  }
+
+  none
+}
+
+test "all through a game, the numbers in the preview are the numbers after Enter" {
+  seed = each(0..3)
+  var app = App.new(Frozen.of(built_in), :qwerty, seed), rng = random.new(seed)
+  while app.game.category() is some(category) {
+    // Some of these are used, or need lava.
+    word = rng.choice(category.words) else panic("no words")
+    before = press(edit app, word)
+    after = press(edit app, "\r\x15")
+    for key in layout.alphabet {
+      heat = app.game.keyboard.heat(key)
+      expected: Int? = if heat == 100 { none } else { heat }
+      expect shown_heat(before, key) == expected and shown_heat(after, key) == expected
+    }
+  }
 }
