@@ -34,6 +34,12 @@ pub fn App.erase_word(edit self) {
   @notice = none
 }
 
+// The hint replaces the draft, so that the player sees its preview before playing it.
+pub fn App.ask_for_hint(edit self) {
+  @draft = @game.take_hint() else return
+  @notice = none
+}
+
 // Returns the keyboard as Enter would leave it.
 pub fn App.preview(self) -> Keyboard { @game.preview(@draft) }
 

@@ -8,6 +8,9 @@ pub type Game {
   categories: Frozen<List<Category>>,
   pub readonly keyboard: Keyboard,
   pub readonly used: List<Text>,
+  // Each word scores a point, unless the player took a hint on its turn.
+  pub readonly score: Size = 0,
+  pub readonly has_taken_hint: Bool = false,
   // The position of the category that's asked for, or none once the game is over.
   asked: Size?,
   // Those that have been asked for in this round, which ends when all have had a turn.
@@ -86,7 +89,26 @@ pub fn Game.play(edit self, word: Str) {
   if @refusal(word) is some(refusal) { fail refusal }
   @keyboard = @keyboard.after(word)
   @used.push(word)
+  if not @has_taken_hint { @score += 1 }
+  @has_taken_hint = false
   @asked = draw_next(answerable(@categories, @keyboard, @used), edit @round, edit @rng)
+}
+
+// Returns an answer to the category that's asked for, or none if the game is over. It's any answer
+// and not the coolest, and it's the same one all through a turn.
+pub fn Game.hint(self) -> Text? {
+  claim if result is some(word) { @refusal(word) is none } else { @asked is none }
+
+  category = try @category()
+  var rng = copy @rng
+  rng.choice(category.words.filter(word => can_play(word, @keyboard, @used)))
+}
+
+// Returns the hint, at the cost of this turn's point.
+pub fn Game.take_hint(edit self) -> Text? {
+  word = try @hint()
+  @has_taken_hint = true
+  word
 }
 
 fn can_play(word: Str, keyboard: Keyboard, used: [Text]) -> Bool {

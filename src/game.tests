@@ -91,3 +91,14 @@ test "a player who lets hot keys cool lasts much longer" {
 
   expect game.category() is not none
 }
+
+test "a hint costs the point for its turn, whatever is then played" {
+  var game = game_of(["cat dog emu"])
+  expect game.take_hint() == game.take_hint()
+  game.play(each("cat", "dog"))
+  expect game.score == 0
+  game.play("emu")
+  expect game.score == 1
+  game.play(game.take_hint() else panic("one is left"))
+  expect game.score == 1 and game.take_hint() is none
+}

@@ -19,13 +19,16 @@ pub fn show(edit app: App) {
   ui.row(() => {
     ui.label(" THE KEYBOARD IS LAVA", style: title_style)
     ui.spacer()
-    ui.label("Score {app.game.used.size} ", style: strong)
+    ui.label("Score {app.game.score} ", style: strong)
   })
 
   ui.spacer()
   if app.game.category() is some(category) {
     centered("Name {category.call}", strong)
-    centered("")
+    centered(
+      if app.game.has_taken_hint { "You took a hint, so this turn won't score." } else { "" },
+      faint,
+    )
     draft_line(app)
     status = status_line(app)
     centered(status.text, status.style)
@@ -43,7 +46,7 @@ pub fn show(edit app: App) {
   })
 
   ui.spacer()
-  centered("Enter: play the word   Ctrl-U: clear it   Esc: quit", faint)
+  centered("Enter: play   Ctrl-U: clear   Tab: hint (no point)   Esc: quit", faint)
 }
 
 // Returns whether the event was taken.
@@ -53,6 +56,7 @@ fn handle(edit app: App, event: Event) -> Bool {
     :key(:backspace, _) | :key(:char('h'), :ctrl) => app.erase_letter()
     :key(:char('u' | 'w'), :ctrl) => app.erase_word()
     :key(:enter, _) => app.submit()
+    :key(:tab, _) => app.ask_for_hint()
     :key(:escape, _) => ui.quit()
     else => return false
   }

@@ -125,3 +125,9 @@ test "all through a game, the numbers in the preview are the numbers after Enter
     }
   }
 }
+
+test "Tab types an answer, which doesn't score" {
+  screen = screen_after("banana\rpapaya\rfig\rxyz\t")
+  expect screen.contains("KIWI") and not screen.contains("XYZ") and screen.contains("won't score")
+  expect screen_after("fig\r\t\r").contains("Score 1")
+}
