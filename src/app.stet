@@ -7,14 +7,40 @@ import ./layout { Layout, Letter }
 // What came of the last Enter. It's shown until the player types again.
 pub type Notice = refused(Refusal) | accepted(word: Text, melted: List<Letter>)
 
+pub type Phase = playing | asking_to_give_up | over
+
 pub type App {
   pub readonly game: Game,
+  pub readonly phase: Phase,
+  // The best score of the earlier games since the program started.
+  pub readonly earlier_best: Size? = none,
   pub readonly draft: Text = "",
   pub readonly notice: Notice? = none,
 }
 
 pub fn App.new(take categories: Frozen<List<Category>>, layout: Layout, seed: Int) -> App {
-  App { game: Game.new(categories, layout, seed) }
+  first = Game.new(categories, layout, seed)
+  App { phase: phase_of(first), game: first }
+}
+
+fn phase_of(current: Game) -> Phase {
+  if current.category() is none { :over } else { :playing }
+}
+
+pub fn App.best(self) -> Size { max(@earlier_best else 0, @game.score) }
+
+pub fn App.ask_to_give_up(edit self) { @phase = :asking_to_give_up }
+
+pub fn App.keep_playing(edit self) { @phase = phase_of(@game) }
+
+pub fn App.give_up(edit self) {
+  @phase = :over
+  @erase_word()
+}
+
+pub fn App.play_again(edit self) {
+  next = @game.rematch()
+  self = App { phase: phase_of(next), game: next, earlier_best: @best() }
 }
 
 // Only letters count, so "Polar bear" is typed as polarbear.
@@ -54,4 +80,5 @@ pub fn App.submit(edit self) {
   }
 
   @notice = :accepted(replace(edit @draft, ""), @game.keyboard.melted_since(before))
+  @phase = phase_of(@game)
 }

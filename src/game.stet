@@ -47,6 +47,12 @@ pub fn Game.new(take categories: Frozen<List<Category>>, layout: Layout, seed: I
   Game { categories, keyboard, used: [], asked, round, rng }
 }
 
+// Returns a fresh game with the same lists and layout.
+pub fn Game.rematch(self) -> Game {
+  var rng = copy @rng
+  Game.new(@categories, @keyboard.layout, rng.below(Int.max_value()))
+}
+
 // Returns the category that's asked for, or none if the game is over.
 pub fn Game.category(self) -> read Category? { @categories[try @asked] }
 

@@ -41,6 +41,7 @@ fn main() -> u8 {
     return io.report(1, "lava: can't use the terminal: {e}")
   }
 
+  if ending is :quit { Console.print("Your best score was {app.best()}.") }
   match ending {
     :quit => 0
     :interrupted => 130  // as a shell reports Ctrl-C

@@ -10,12 +10,14 @@ with Env = FakeEnv.new(),
   Stdout, Console = FakeStdout.new(),
   Terminal = FakeTerminal.new()
 
-test "Esc quits, and the terminal is put back" {
-  // If the Esc were lost, the program would rightly keep running.
+test "giving up and quitting prints the best score, and the terminal is put back" {
+  // If a key were lost, the program would rightly keep running.
   run_as_written()
-  Stdin.after(2s, "\x1b")
+  Stdin.after(1s, "\x1b")
+  Stdin.after(2s, "\r")
+  Stdin.after(3s, "\x1b")
   expect main() == 0 and Terminal.mode is :normal
-  expect Stdout.out.contains("LAVA")
+  expect Stdout.out.contains("GAME OVER") and Stdout.out.contains("Your best score was 0.")
 }
 
 test "Ctrl-C isn't a success" {

@@ -1,7 +1,7 @@
 // What the screen shows, and what each key does.
 import extra/term_ui as ui
-import extra/tui { Event, Run, Style }
-import ./app { App }
+import extra/tui { Event, Style }
+import ./app { App, Notice, Phase }
 import ./floor
 import ./game { Refusal }
 import ./layout { Letter, capital }
@@ -16,52 +16,88 @@ const bad = Style { color: :red, bold: true }
 // This runs again after every key or timer, so change the state only inside a handler.
 pub fn show(edit app: App) {
   ui.intercept_keys(event => handle(edit app, event))
-  ui.row(() => {
-    ui.label(" THE KEYBOARD IS LAVA", style: title_style)
-    ui.spacer()
-    ui.label("Score {app.game.score} ", style: strong)
+  header(app)
+  ui.spacer()
+  ui.column(height: :fixed(5), () => match app.phase {
+    :playing => prompt(app)
+    :asking_to_give_up => centered("Give up this game?", caution)
+    :over => outcome(app)
   })
 
-  ui.spacer()
-  if app.game.category() is some(category) {
-    centered("Name {category.call}", strong)
-    centered(
-      if app.game.has_taken_hint { "You took a hint, so this turn won't score." } else { "" },
-      faint,
-    )
-    draft_line(app)
-    status = status_line(app)
-    centered(status.text, status.style)
-  } else {
-    centered("GAME OVER", bad)
-    centered("")
-    centered("No answer is left that these keys can type.")
-    centered("")
-  }
-
-  centered("")
   picture = floor.picture(app.game.keyboard, app.draft, app.preview())
   ui.canvas(height: :fixed(picture.rows), (edit frame) => {
     frame.put_frame(max(frame.columns - picture.columns, 0) / 2, 0, picture)
   })
 
   ui.spacer()
-  centered("Enter: play   Ctrl-U: clear   Tab: hint (no point)   Esc: quit", faint)
+  centered(key_help(app.phase), faint)
+}
+
+table key_help(phase: Phase) -> Str {
+  :playing           => "Enter: play   Ctrl-U: clear   Tab: hint (no point)   Esc: give up"
+  :asking_to_give_up => "Enter: give up   Esc: keep playing"
+  :over              => "Space: play again   Esc: quit"
 }
 
 // Returns whether the event was taken.
 fn handle(edit app: App, event: Event) -> Bool {
-  match event {
-    :key(:char(char), :plain) => app.type_char(char)
-    :key(:backspace, _) | :key(:char('h'), :ctrl) => app.erase_letter()
-    :key(:char('u' | 'w'), :ctrl) => app.erase_word()
-    :key(:enter, _) => app.submit()
-    :key(:tab, _) => app.ask_for_hint()
-    :key(:escape, _) => ui.quit()
+  :key(key, mods) = event else return false
+  match (app.phase, key, mods) {
+    (:playing, :char(char), :plain) => app.type_char(char)
+    (:playing, :backspace, _) | (:playing, :char('h'), :ctrl) => app.erase_letter()
+    (:playing, :char('u' | 'w'), :ctrl) => app.erase_word()
+    (:playing, :enter, _) => app.submit()
+    (:playing, :tab, _) => app.ask_for_hint()
+    (:playing, :escape, _) => app.ask_to_give_up()
+    (:asking_to_give_up, :enter, _) => app.give_up()
+    (:asking_to_give_up, :escape, _) => app.keep_playing()
+    // Not Enter, since a second one after the last word would skip the score.
+    (:over, :char(' '), :plain) => app.play_again()
+    (:over, :escape, _) => ui.quit()
     else => return false
   }
 
   true
+}
+
+fn header(app: App) {
+  ui.row(gap: 3, padding: (1, 0), () => {
+    ui.label("THE KEYBOARD IS LAVA", style: title_style)
+    ui.spacer()
+    if app.earlier_best is not none { ui.label("Best {app.best()}", style: faint) }
+    ui.label("Score {app.game.score}", style: strong)
+  })
+}
+
+fn prompt(app: App) {
+  category = app.game.category() else panic("a game that's being played asks for something")
+  centered("Name {category.call}", strong)
+  centered(
+    if app.game.has_taken_hint { "You took a hint, so this turn won't score." } else { "" },
+    faint,
+  )
+  draft_line(app)
+  if app.notice is some(notice) {
+    notice_line(app, notice)
+  } else if not app.draft.is_empty() {
+    forecast_line(app)
+  } else if app.game.used.is_empty() {
+    centered("Every letter heats its key. At 100° it melts for good.", faint)
+  }
+}
+
+fn outcome(app: App) {
+  centered("GAME OVER", bad)
+  if app.game.category() is some(category) and app.game.hint() is some(answer) {
+    centered("For {category.call}, you could have said {answer.upper_ascii()}.")
+  } else {
+    centered("No answer is left that these keys can type.")
+  }
+
+  lasted = "You lasted {app.game.used.size.with_noun("word", "words")} and scored {app.game.score}."
+  is_record = app.earlier_best is some(best) and app.game.score > best
+  centered(if is_record { "{lasted} That's your best yet!" } else { lasted }, strong)
+  if app.notice is some(last_word) { notice_line(app, last_word) }
 }
 
 fn centered(text: Str, style: Style = Style {}) { ui.label(text, style: style, align: :center) }
@@ -81,31 +117,22 @@ fn draft_line(app: App) {
   })
 }
 
-fn status_line(app: App) -> Run {
-  match app.notice {
-    some(:refused(refusal)) => Run { text: "{reason(app, refusal)} No heat added.", style: bad }
-    some(:accepted(word, [])) => Run { text: "{word.upper_ascii()} made it across.", style: good }
-    some(:accepted(word, melted)) => Run {
-      text: "{word.upper_ascii()} melted {key_names(melted)}!",
-      style: bad,
-    }
-    none if app.game.used.is_empty() and app.draft.is_empty() => Run {
-      text: "Every letter heats its key. At 100° it melts for good.",
-      style: faint,
-    }
-    none if app.draft.is_empty() => Run { text: "" }
-    none => forecast(app)
+fn notice_line(app: App, notice: Notice) {
+  match notice {
+    :refused(refusal) => centered("{reason(app, refusal)} No heat added.", bad)
+    :accepted(word, []) => centered("{word.upper_ascii()} made it across.", good)
+    :accepted(word, melted) => centered("{word.upper_ascii()} melted {key_names(melted)}!", bad)
   }
 }
 
 // Says what Enter would do with the draft.
-fn forecast(app: App) -> Run {
+fn forecast_line(app: App) {
   match app.game.refusal(app.draft) {
-    some(:not_listed) => Run { text: "Not an answer yet…", style: faint }
-    some(refusal) => Run { text: reason(app, refusal), style: bad }
+    some(:not_listed) => centered("Not an answer yet…", faint)
+    some(refusal) => centered(reason(app, refusal), bad)
     none => match app.preview().melted_since(app.game.keyboard) {
-      [] => Run { text: "Safe. Press Enter to run.", style: good }
-      keys => Run { text: "Careful: this will melt {key_names(keys)}.", style: caution }
+      [] => centered("Safe. Press Enter to run.", good)
+      keys => centered("Careful: this will melt {key_names(keys)}.", caution)
     }
   }
 }

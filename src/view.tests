@@ -62,7 +62,49 @@ test "a draft that's wider than the screen shows its end" {
 }
 
 test "the game is over when no answer is left" {
-  expect screen_after("banana\rpapaya\rfig\rkiwi\r").contains("GAME OVER")
+  screen = screen_after("banana\rpapaya\rfig\r\t\r")
+  expect screen.contains("GAME OVER") and screen.contains("You lasted 4 words and scored 3.")
+  expect screen_after("banana\rpapaya\rfig\r\t\rmore\t\r") == screen
+}
+
+test "giving up takes a second key, and shows an answer" {
+  var app = app_with("fig kiwi")
+  before = press(edit app, "fig\rki")
+  expect press(edit app, "\x1b").contains("Give up this game?")
+  expect press(edit app, "wi\x1b") == before
+  _ = press(edit app, "\x1b")
+  expect press(edit app, "\r").contains("For a fruit, you could have said KIWI.")
+}
+
+test "another game starts cold, with every word back, and the best score is kept" {
+  var app = app_with("fig kiwi")
+  screen = press(edit app, "fig\r\t\r ")
+  expect screen.contains("Best 1   Score 0") and screen.count(" 0° ") == 26
+  expect press(edit app, "fig\rkiwi\r").contains("scored 2. That's your best yet!")
+  expect press(edit app, " \t\r\t\r ").contains("Best 2   Score 0")
+}
+
+type Stroke = banana | papaya | fig | letter | erase | enter | tab | escape | space
+
+table keys_of(stroke: Stroke) -> Str {
+  :banana => "banana\r"
+  :papaya => "papaya\r"
+  :fig    => "fig"
+  :letter => "a"
+  :erase  => "\x15"
+  :enter  => "\r"
+  :tab    => "\t"
+  :escape => "\x1b"
+  :space  => " "
+}
+
+test "whatever is pressed, a category that's on the screen has an answer" (strokes: List<Stroke>) {
+  var app = app_with("banana papaya pear fig")
+  for stroke in strokes {
+    screen = press(edit app, keys_of(stroke))
+    expect screen.contains("Name a fruit") == (app.phase is :playing)
+    expect app.phase is :over or app.game.hint() is not none
+  }
 }
 
 test "a screen of any size can be drawn" (columns: u8, rows: u8) {

@@ -1,6 +1,4 @@
 // Types into the built program, PROGRAM, on a terminal of its own, and checks what it draws.
-//
-// Keep this to starting, a key or two and quitting. Test whole screens with a ui.Session.
 import exec
 import net
 import settings
@@ -30,6 +28,18 @@ fn main() {
   terminal = Exec.stream(child, :input) else panic("it has no terminal")
   var screen = tui.Pane.new(80, 24, 0)
   wait_for(terminal, edit screen, "THE KEYBOARD IS LAVA")
+  terminal.add("\t".bytes)
+  wait_for(terminal, edit screen, "0→")
+
+  // Hints alone play a whole game, in far fewer turns than these.
+  terminal.add("\r\t".repeat(200).bytes)
+  wait_for(terminal, edit screen, "No answer is left")
+  terminal.add(" ".bytes)
+  wait_for(terminal, edit screen, "Best 0")
+  terminal.add("\x1b".bytes)
+  wait_for(terminal, edit screen, "Give up this game?")
+  terminal.add("\r".bytes)
+  wait_for(terminal, edit screen, "you could have said")
   terminal.add("\x1b".bytes)
 
   // Read to the end, since it can't end while the terminal's buffer is full.
