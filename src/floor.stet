@@ -14,25 +14,33 @@ const degrees_between_glows = 25
 const bright_heat = 65
 
 const warning_style = Style { color: :rgb(255, 255, 255), background: :rgb(215, 0, 0), bold: true }
-const lava_style = Style { color: :rgb(255, 120, 0), background: :rgb(150, 12, 0) }
+
+const lava_levels: [(Str, Color); 5] = [
+  (".", :rgb(135, 10, 0)),
+  (" ", :rgb(170, 20, 0)),
+  ("~", :rgb(200, 35, 0)),
+  ("~", :rgb(230, 60, 0)),
+  ("≈", :rgb(255, 95, 0)),
+]
 
 const runner = "☻"
 const footprint = "•"
 const max_marks = 3
 
-// Shows the word's run across the keyboard, and the preview of what it will leave behind.
-pub fn picture(keyboard: Keyboard, word: Str, preview: Keyboard) -> Frame {
+// Shows the word's run across the keyboard, and the preview of what it will leave behind. The
+// lava moves a little with each beat.
+pub fn picture(keyboard: Keyboard, word: Str, preview: Keyboard, beat: Size) -> Frame {
   layout = keyboard.layout
   right = alphabet.map(key => corner(layout, key).0).max() else panic("there are letters")
   var frame = Frame.new((right + key_columns, layout.rows.size * key_rows))
   for key in alphabet {
+    (column, row) = corner(layout, key)
     tile = if keyboard.is_melted(key) {
-      lava(key, marks(word, key))
+      lava(key, marks(word, key), (column, row), beat)
     } else {
       keycap(key, marks(word, key), keyboard.heat(key), preview.heat(key))
     }
 
-    (column, row) = corner(layout, key)
     frame.put_frame(column, row, tile)
   }
 
@@ -90,10 +98,25 @@ fn glow_color(heat: Heat) -> Color {
 }
 
 // A pool fills the gaps around its key, so that neighboring pools run together.
-fn lava(key: Letter, marks_on_key: Str) -> Frame {
+fn lava(key: Letter, marks_on_key: Str, origin: (Int, Int), beat: Size) -> Frame {
   var tile = Frame.new((key_columns, key_rows))
-  for row in 0..key_rows { tile.put(0, row, "~".repeat(key_columns), lava_style) }
-  tile.put(1, 1, " {Char(key)} ", lava_style)
+  for row in 0..key_rows {
+    for column in 0..key_columns {
+      (ripple, style) = lava_cell(origin.0 + column, origin.1 + row, beat)
+      tile.put(column, row, ripple, style)
+    }
+  }
+
+  tile.put(2, 1, "{Char(key)}", lava_cell(origin.0 + 2, origin.1 + 1, beat).1)
   tile.put(key_columns - 1 - marks_on_key.char_count(), 1, marks_on_key, warning_style)
   tile
+}
+
+// Two waves cross the whole floor, and the lava ripples where their crests meet.
+fn lava_cell(column: Int, row: Int, beat: Size) -> (Str, Style) {
+  (x, y, time) = (F64(column), F64(row), F64(beat))
+  swell = (x * 0.45 + y * 0.9 + time * 0.35).sin() + (x * 0.23 - y * 1.3 - time * 0.2).sin()
+  level = ((swell + 2.0) / 4.0 * F64(lava_levels.size)).to_int_clamped(0, lava_levels.size - 1)
+  (ripple, background) = lava_levels[level]
+  (ripple, Style { color: :rgb(255, 200, 60), background })
 }

@@ -4,7 +4,9 @@ import extra/tui { Event, Style }
 import ./app { App, Notice, Phase }
 import ./floor
 import ./game { Refusal }
-import ./layout { Letter, capital }
+import ./layout { Letter, alphabet, capital }
+
+const lava_beat = 200ms
 
 const title_style = Style { color: :numbered(202), bold: true }
 const strong = Style { bold: true }
@@ -24,11 +26,7 @@ pub fn show(edit app: App) {
     :over => outcome(app)
   })
 
-  picture = floor.picture(app.game.keyboard, app.draft, app.preview())
-  ui.canvas(height: :fixed(picture.rows), (edit frame) => {
-    frame.put_frame(max(frame.columns - picture.columns, 0) / 2, 0, picture)
-  })
-
+  floor_view(app)
   ui.spacer()
   centered(key_help(app.phase), faint)
 }
@@ -66,6 +64,16 @@ fn header(app: App) {
     ui.spacer()
     if app.earlier_best is not none { ui.label("Best {app.best()}", style: faint) }
     ui.label("Score {app.game.score}", style: strong)
+  })
+}
+
+fn floor_view(app: App) {
+  // The timer's only job is to make the view run again.
+  if alphabet.any(key => app.game.keyboard.is_melted(key)) { _ = ui.every("lava", lava_beat) }
+  beat = Size(ui.elapsed().ms() / lava_beat.ms())
+  picture = floor.picture(app.game.keyboard, app.draft, app.preview(), beat)
+  ui.canvas(height: :fixed(picture.rows), (edit frame) => {
+    frame.put_frame(max(frame.columns - picture.columns, 0) / 2, 0, picture)
   })
 }
 

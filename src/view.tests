@@ -43,8 +43,18 @@ test "capitals, spaces and corrections are all fine" {
 
 test "a melted key turns to lava" {
   screen = screen_after("banana\rpapaya\r")
-  expect screen.contains("PAPAYA melted A!") and screen.contains("~ a ~")
+  expect screen.contains("PAPAYA melted A!")
   expect not screen.contains("▐ A")
+    and screen.lines().any(line => line.contains("a") and line.contains("▐ S"))
+}
+
+test "lava ripples, but waiting changes no key's heat" {
+  var app = app_with("banana papaya fig"), session = ui.Session.new((80, 24))
+  session.send_keys("banana\rpapaya\r")
+  before = render(edit session, edit app)
+  keyboard = app.game.keyboard
+  session.advance(1m)
+  expect render(edit session, edit app) != before and app.game.keyboard == keyboard
 }
 
 test "a refusal says why, and the word stays to be corrected" {
