@@ -100,14 +100,19 @@ pub fn Game.play(edit self, word: Str) {
   @asked = draw_next(answerable(@categories, @keyboard, @used), edit @round, edit @rng)
 }
 
-// Returns an answer to the category that's asked for, or none if the game is over. It's any answer
-// and not the coolest, and it's the same one all through a turn.
+// Returns the words that would be accepted now.
+pub fn Game.answers(self) -> List<Text> {
+  category = @category() else return []
+  category.words.filter(word => can_play(word, @keyboard, @used))
+}
+
+// Returns one of the answers, or none if the game is over. It's any answer and not the coolest, and
+// it's the same one all through a turn.
 pub fn Game.hint(self) -> Text? {
   claim if result is some(word) { @refusal(word) is none } else { @asked is none }
 
-  category = try @category()
   var rng = copy @rng
-  rng.choice(category.words.filter(word => can_play(word, @keyboard, @used)))
+  rng.choice(@answers())
 }
 
 // Returns the hint, at the cost of this turn's point.

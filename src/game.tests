@@ -70,6 +70,7 @@ test "a careless player gets a short game, which ends only when nothing can be t
   seed = each(0..20)
   var game = Game.new(Frozen.of(built_in), :qwerty, seed), rng = random.new(seed)
   while game.category() is some(category) {
+    expect game.answers() == plain_answers(game, category)
     word = rng.choice(plain_answers(game, category)) else panic("it can't be answered")
     preview = game.preview(word)
     game.play(word)

@@ -7,6 +7,7 @@ import ./game { Refusal }
 import ./layout { Letter, alphabet, capital }
 
 const lava_beat = 200ms
+const trail_words = 5
 
 const title_style = Style { color: :numbered(202), bold: true }
 const strong = Style { bold: true }
@@ -27,6 +28,7 @@ pub fn show(edit app: App) {
   })
 
   floor_view(app)
+  centered(trail(app.game.used), faint)
   ui.spacer()
   centered(key_help(app.phase), faint)
 }
@@ -80,8 +82,9 @@ fn floor_view(app: App) {
 fn prompt(app: App) {
   category = app.game.category() else panic("a game that's being played asks for something")
   centered("Name {category.call}", strong)
+  left = "{app.game.answers().size.with_noun("answer", "answers")} left"
   centered(
-    if app.game.has_taken_hint { "You took a hint, so this turn won't score." } else { "" },
+    if app.game.has_taken_hint { "{left}. After a hint, this turn won't score." } else { left },
     faint,
   )
   draft_line(app)
@@ -155,5 +158,7 @@ fn reason(app: App, refusal: Refusal) -> Text {
     :not_listed => "That's not on my list."
   }
 }
+
+fn trail(used: [Text]) -> Text { used.last_items(trail_words).join(" › ") }
 
 fn key_names(keys: [Letter]) -> Text { keys.map(key => "{capital(key)}").join(", ") }

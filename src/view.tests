@@ -183,3 +183,9 @@ test "Tab types an answer, which doesn't score" {
   expect screen.contains("KIWI") and not screen.contains("XYZ") and screen.contains("won't score")
   expect screen_after("fig\r\t\r").contains("Score 1")
 }
+
+test "the screen counts the answers that are left, and lists the latest words" {
+  expect screen_after("").contains("6 answers left")
+  screen = screen_after("banana\rpapaya\rfig\r")
+  expect screen.contains("1 answer left") and screen.contains("banana › papaya › fig")
+}
