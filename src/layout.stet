@@ -7,8 +7,13 @@ pub const alphabet: [Letter; 26] = [
   'n', 'o', 'p', 'q', 'r', 's', 't', 'u', 'v', 'w', 'x', 'y', 'z',
 ]
 
+// A space stands for a key that isn't a letter.
 pub table Layout | rows: [Str; 3] {
   qwerty         | ["qwertyuiop", "asdfghjkl", "zxcvbnm"]
+  qwertz         | ["qwertzuiop", "asdfghjkl", "yxcvbnm"]
+  azerty         | ["azertyuiop", "qsdfghjklm", "wxcvbn"]
+  dvorak         | ["   pyfgcrl", "aoeuidhtns", " qjkxbmwvz"]
+  colemak        | ["qwfpgjluy", "arstdhneio", "zxcvbkm"]
 }
 
 // Rows are staggered, so places along a row are measured in quarters of a key.

@@ -15,3 +15,8 @@ test "a layout has each letter once" {
   keys = layout.rows.join("")
   for letter in alphabet { expect keys.bytes.count(key => key == letter) == 1 }
 }
+
+test "the neighbors depend on the layout" {
+  expect neighbors(:dvorak, 'e') == "jopqu".bytes
+  expect neighbors(:azerty, 'a') == "qz".bytes
+}

@@ -8,14 +8,16 @@ import terminal
 import extra/term_ui as ui
 import ./app { App }
 import ./categories
+import ./layout { Layout }
 import ./view
 
 // A word game in which the keys that you press heat up and melt.
 data Options {
-  seed: Int?,  // call the categories in an order that can be repeated
+  layout: Layout = :qwerty,  // the keyboard that you type on
+  seed: Int?,                // call the categories in an order that can be repeated
 }
 
-Options is cli.Cli { seed as "--seed N" }
+Options is cli.Cli { layout as "--layout", seed as "--seed N" }
 
 // How long the program has to finish after a signal such as SIGTERM.
 const time_to_stop = 5s
@@ -36,7 +38,7 @@ fn run_on_screen(edit app: App) -> ui.Ending {
 fn main() -> u8 {
   options = cli.read<Options>("lava") catch e { return cli.report(e) }
   seed = options.seed else Random.below(1 << 32)
-  var app = App.new(Frozen.of(categories.built_in), :qwerty, seed)
+  var app = App.new(Frozen.of(categories.built_in), options.layout, seed)
   ending = run_on_screen(edit app) catch e {
     return io.report(1, "lava: can't use the terminal: {e}")
   }

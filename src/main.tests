@@ -37,3 +37,19 @@ test "it says so if there's no terminal" {
   Terminal.attached = false
   expect main() == 1 and Log.lines.any(line => line.contains("can't use the terminal"))
 }
+
+test "--layout chooses the keyboard" {
+  run_as_written()
+  Env.arguments = ["--layout", "azerty"]
+  Stdin.after(1s, "\x03")
+  _ = main()
+  expect Stdout.out.find_bytes(" Z  ") is some(z)
+    and Stdout.out.find_bytes(" Q  ") is some(q)
+    and z < q
+}
+
+test "an unknown layout is refused" {
+  run_as_written()
+  Env.arguments = ["--layout", "piano"]
+  expect main() == 2
+}

@@ -189,3 +189,8 @@ test "the screen counts the answers that are left, and lists the latest words" {
   screen = screen_after("banana\rpapaya\rfig\r")
   expect screen.contains("1 answer left") and screen.contains("banana › papaya › fig")
 }
+
+test "every layout fits on a screen of 80 by 24" {
+  var app = App.new(Frozen.of(built_in), each(layout.Layout.all), 0)
+  expect press(edit app, "").count("▐  0° ▌") == 26
+}
