@@ -75,7 +75,12 @@ fn floor_view(app: App) {
   beat = Size(ui.elapsed().ms() / lava_beat.ms())
   picture = floor.picture(app.game.keyboard, app.draft, app.preview(), beat)
   ui.canvas(height: :fixed(picture.rows), (edit frame) => {
-    frame.put_frame(max(frame.columns - picture.columns, 0) / 2, 0, picture)
+    if frame.columns >= picture.columns and frame.rows >= picture.rows {
+      frame.put_frame((frame.columns - picture.columns) / 2, 0, picture)
+    } else {
+      // Part of a keyboard could hide the very key that's about to melt.
+      frame.put(1, 0, "Enlarge the window to see the keys.", caution)
+    }
   })
 }
 

@@ -194,3 +194,11 @@ test "every layout fits on a screen of 80 by 24" {
   var app = App.new(Frozen.of(built_in), each(layout.Layout.all), 0)
   expect press(edit app, "").count("▐  0° ▌") == 26
 }
+
+test "a window that would cut off some keys says so, until it's enlarged" {
+  var app = app_with("fig"), session = ui.Session.new(each((69, 24), (80, 16)))
+  screen = render(edit session, edit app)
+  expect screen.contains("Enlarge the window") and not screen.contains("▐")
+  session.resize((70, 20))
+  expect render(edit session, edit app).count("▐  0° ▌") == 26
+}
