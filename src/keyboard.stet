@@ -52,6 +52,11 @@ pub fn Keyboard.after(self, word: Str) -> Keyboard {
     if @is_melted(key) { result.is_melted(key) }
   }
 
+  // No letter is free.
+  claim every key: Letter {
+    if word.bytes.has(key) { result.heat(key) >= press_heat }
+  }
+
   // No key melts unless the word stepped on it or next to it.
   claim every key: Letter {
     if stays_clear(@layout, word, key) and not @is_melted(key) { not result.is_melted(key) }
@@ -104,7 +109,7 @@ fn Keyboard.inflow(self, key: Letter) -> Int {
 fn faded(heat: Int) -> Int { max(heat - heat / fade_parts - 1, 0) }
 
 fn Keyboard.added_heat(self, word: Str, key: Letter) -> Int {
-  claim result >= 0
+  claim result >= press_heat * word.bytes.count(byte => byte == key)
   claim if stays_clear(@layout, word, key) { result == 0 }
 
   var added = 0

@@ -57,3 +57,29 @@ test "pressing a key always leaves it hotter than resting it would" (
   rested = keyboard.after("")
   expect rested.is_melted(key) or keyboard.after("{Char(key)}").heat(key) > rested.heat(key)
 }
+
+// The keys that touch each letter from A to Z, read off a real keyboard.
+const touching = """
+  qwsz vghn xdfv serfcx wsdr drtgvc ftyhbv gyujnb ujko huikmn jiolm kop njk
+  bhjm iklp ol wa edft awedxz rfgy yhji cfgb qase zsdc tghu asx
+  """
+
+// The rule as README.md words it, with none of the code's helpers or constants.
+fn plain_after(heats: [Heat; 26], word: [Letter]) -> List<Int> {
+  var next = List<Int>()
+  for at, neighbors in touching.words().list() {
+    var heat: Int = heats[at]
+    heat += neighbors.bytes.sum(other => heats[other - 'a'] - heats[at]) / 32
+    heat = max(heat - heat / 12 - 1, 0)
+    heat += 20 * word.count(letter => letter - 'a' == at)
+    heat += 4 * word.count(letter => neighbors.bytes.has(letter))
+    next.push(if heats[at] == 100 or heat > 100 { 100 } else { heat })
+  }
+
+  next
+}
+
+test "a turn agrees with a plain model" (heats: [Heat; 26], word: List<Letter>) {
+  after = Keyboard { layout: :qwerty, heats }.after(word.map(letter => "{Char(letter)}").join(""))
+  for at, heat in plain_after(heats, word) { expect after.heats[at] == heat }
+}

@@ -28,6 +28,11 @@ fn main() {
   terminal = Exec.stream(child, :input) else panic("it has no terminal")
   var screen = tui.Pane.new(80, 24, 0)
   wait_for(terminal, edit screen, "THE KEYBOARD IS LAVA")
+
+  // A word has no limit on its length, and a hint replaces it.
+  terminal.add(("x".repeat(4000) + "end\r").bytes)
+  wait_for(terminal, edit screen, "XXEND")
+  wait_for(terminal, edit screen, "That's not on my list.")
   terminal.add("\t".bytes)
   wait_for(terminal, edit screen, "0→")
 
