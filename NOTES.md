@@ -16,3 +16,19 @@
 5. A key that has melted never comes back.
 6. A key never melts unless my word stepped on it or next to it, and a key that I leave alone cools
    unless something hotter is beside it.
+
+## Other rules
+- Case, spaces and hyphens don't matter: "Polar bear" is POLARBEAR. Any other character that isn't a
+  letter from A to Z is ignored too, and so is a paste.
+- A word has to be spelled as it's listed. If dropping a final S would make it an answer, the refusal
+  says so.
+- A refused word stays on the screen to be corrected.
+- A word may melt a key that it uses, even several times over, and still counts.
+- Every category that can be answered comes up once, in a random order, before any comes up again.
+  One comes twice running only if no other can be answered.
+- Hints are unlimited. A turn's hint is one random answer, however often it's asked for, and that
+  turn scores nothing even if another word is played.
+- Temperatures are whole degrees, and never below 0. What spreads and what fades is rounded toward 0.
+- The best score lasts until the program ends, and is printed on quitting. Nothing is saved.
+- Ctrl-C leaves at once, with exit code 130.
+- A window that's too small for the whole keyboard shows a request to enlarge it in its place.
