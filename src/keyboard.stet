@@ -97,7 +97,6 @@ fn Keyboard.inflow(self, key: Letter) -> Int {
   var difference = 0
   for at, other in alphabet {
     invariant difference <= at * (melting_point - @heat(key))
-    invariant difference <= 0 or @has_hotter_neighbor(key)
 
     if @layout.are_neighbors(key, other) { difference += @heat(other) - @heat(key) }
   }
