@@ -24,7 +24,7 @@
   says so.
 - A refused word stays on the screen to be corrected.
 - A word may melt a key that it uses, even several times over, and still counts.
-- Every category that can be answered comes up once, in a random order, before any comes up again.
+- Categories come in rounds, in which each that can be answered comes up once, in a random order.
   One comes twice running only if no other can be answered.
 - Hints are unlimited. A turn's hint is one random answer, however often it's asked for, and that
   turn scores nothing even if another word is played.

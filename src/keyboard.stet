@@ -1,5 +1,4 @@
 // How hot each key is, and what a word does to that.
-import arrays
 import ./layout { Layout, Letter, alphabet }
 
 pub const melting_point = 100
@@ -69,7 +68,9 @@ pub fn Keyboard.after(self, word: Str) -> Keyboard {
     }
   }
 
-  Keyboard { layout: @layout, heats: arrays.map(alphabet, key => @heat_after(word, key)) }
+  var heats: [Heat; 26] = [0; 26]
+  for at, key in alphabet { heats[at] = @heat_after(word, key) }
+  Keyboard { layout: @layout, heats }
 }
 
 spec fn stays_clear(layout: Layout, word: Str, key: Letter) -> Bool {
