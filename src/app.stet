@@ -17,8 +17,20 @@ pub type App {
   pub readonly draft: Text = "",
   pub readonly notice: Notice? = none,
 }
+  // Until the game is over, it asks for something that can be answered.
+  claim if @phase is not :over { @game.asks_what_can_be_answered() }
+  // Unless the player gives up, it doesn't end while any category has an answer.
+  claim every method except [give_up] {
+    if (old @phase) is not :over and @phase is :over { @game.is_exhausted() }
+  }
+  // A game that's over stays as it ended.
+  claim every method except [play_again] {
+    if (old @phase) is :over { @phase is :over and identical(@game, old @game) }
+  }
 
 pub fn App.new(take categories: Frozen<List<Category>>, layout: Layout, seed: Int) -> App {
+  claim result.phase == if result.game.is_exhausted() { :over } else { :playing }
+
   first = Game.new(categories, layout, seed)
   App { phase: phase_of(first), game: first }
 }
@@ -29,16 +41,30 @@ fn phase_of(current: Game) -> Phase {
 
 pub fn App.best(self) -> Size { max(@earlier_best else 0, @game.score) }
 
-pub fn App.ask_to_give_up(edit self) { @phase = :asking_to_give_up }
+pub fn App.ask_to_give_up(edit self) {
+  proved require @phase is :playing
 
-pub fn App.keep_playing(edit self) { @phase = phase_of(@game) }
+  @phase = :asking_to_give_up
+}
+
+pub fn App.keep_playing(edit self) {
+  proved require @phase is :asking_to_give_up
+  claim @phase is :playing
+
+  @phase = phase_of(@game)
+}
 
 pub fn App.give_up(edit self) {
+  proved require @phase is :asking_to_give_up
+
   @phase = :over
   @erase_word()
 }
 
 pub fn App.play_again(edit self) {
+  proved require @phase is :over
+  claim @phase == if @game.is_exhausted() { :over } else { :playing }
+
   next = @game.rematch()
   self = App { phase: phase_of(next), game: next, earlier_best: @best() }
 }
@@ -62,6 +88,8 @@ pub fn App.erase_word(edit self) {
 
 // The hint replaces the draft, so that the player sees its preview before playing it.
 pub fn App.ask_for_hint(edit self) {
+  proved require @phase is :playing
+
   @draft = @game.take_hint() else return
   @notice = none
 }
@@ -71,7 +99,9 @@ pub fn App.preview(self) -> Keyboard { @game.preview(@draft) }
 
 // A word that's refused stays, so that it can be corrected.
 pub fn App.submit(edit self) {
+  proved require @phase is :playing
   claim @game.keyboard == (old self).preview()
+  claim @phase == if @game.is_exhausted() { :over } else { :playing }
 
   before = @game.keyboard
   @game.play(@draft) catch refusal {

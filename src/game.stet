@@ -38,6 +38,20 @@ spec fn has_answer(category: Category, keyboard: Keyboard, used: [Text]) -> Bool
   any word in category.words { is_playable(word, keyboard, used) }
 }
 
+// Whether this is a word of the category that's asked for, unused and free of melted keys.
+pub spec fn Game.is_answer(self, word: Str) -> Bool {
+  @asked is some(at) and @categories[at].words.has(word) and is_playable(word, @keyboard, @used)
+}
+
+pub spec fn Game.asks_what_can_be_answered(self) -> Bool {
+  @category() is some(category) and has_answer(category, @keyboard, @used)
+}
+
+// Whether every word of every category is used or needs a melted key.
+pub spec fn Game.is_exhausted(self) -> Bool {
+  every category in @categories { not has_answer(category, @keyboard, @used) }
+}
+
 pub type Refusal = game_over | melted(Letter) | already_used | not_listed
 
 pub fn Game.new(take categories: Frozen<List<Category>>, layout: Layout, seed: Int) -> Game {
