@@ -27,6 +27,10 @@ pub type Game {
   }
   // No word counts twice.
   claim every word in @used { @used.count(other => other == word) == 1 }
+  // Nothing but a word that's played heats a key, spends a word, scores or calls another category.
+  claim every method except [play] {
+    identical(self, Game { ..old self, has_taken_hint: @has_taken_hint })
+  }
 
 spec fn is_playable(word: Str, keyboard: Keyboard, used: [Text]) -> Bool {
   not used.has(word) and every byte in word.bytes {
@@ -52,9 +56,19 @@ pub spec fn Game.is_exhausted(self) -> Bool {
   every category in @categories { not has_answer(category, @keyboard, @used) }
 }
 
+pub spec fn Game.is_fresh(self) -> Bool {
+  @used.is_empty()
+    and @score == 0
+    and not @has_taken_hint
+    and every key: Letter { @keyboard.heat(key) == 0 }
+}
+
 pub type Refusal = game_over | melted(Letter) | already_used | not_listed
 
 pub fn Game.new(take categories: Frozen<List<Category>>, layout: Layout, seed: Int) -> Game {
+  claim result.is_fresh() and result.keyboard.layout == layout
+  claim identical(result.categories, categories)
+
   keyboard = Keyboard.new(layout)
   var round = List<Size>(), rng = random.new(seed)
   asked = draw_next(answerable(categories, keyboard, []), edit round, edit rng)
@@ -63,6 +77,9 @@ pub fn Game.new(take categories: Frozen<List<Category>>, layout: Layout, seed: I
 
 // Returns a fresh game with the same lists and layout.
 pub fn Game.rematch(self) -> Game {
+  claim result.is_fresh() and result.keyboard.layout == @keyboard.layout
+  claim identical(result.categories, @categories)
+
   var rng = copy @rng
   Game.new(@categories, @keyboard.layout, rng.below(Int.max_value()))
 }
@@ -72,6 +89,18 @@ pub fn Game.category(self) -> read Category? { @categories[try @asked] }
 
 // Returns why this word would be refused, or none if it would be accepted.
 pub fn Game.refusal(self, word: Str) -> Refusal? {
+  claim (result is none) == @is_answer(word)
+
+  // The reason is true.
+  claim match result {
+    some(:game_over) => @is_exhausted()
+    some(:melted(key)) => word.bytes.has(key) and @keyboard.is_melted(key)
+    some(:already_used) => @used.has(word)
+    some(:not_listed) => not (@category() is some(category) and category.words.has(word))
+      or word.bytes.any(byte => Letter.of(byte) is none)
+    none => true
+  }
+
   category = @category() else return :game_over
   if @keyboard.first_melted(word) is some(key) { return :melted(key) }
   if @used.has(word) { return :already_used }
@@ -86,15 +115,15 @@ pub fn Game.preview(self, word: Str) -> Keyboard {
 
 // Takes a turn, or fails with a Refusal.
 pub fn Game.play(edit self, word: Str) {
-  claim succeeds
-    == (old @asked is some(at)
-      and (old @categories)[at].words.has(word)
-      and is_playable(word, old @keyboard, old @used))
-
+  claim succeeds == (old self).is_answer(word)
   claim if fails { identical(self, old self) }
   claim @keyboard == (old self).preview(word)
   claim if succeeds {
     @keyboard == (old @keyboard).after(word) and @used == old @used + [word]
+  }
+
+  claim if succeeds {
+    @score == old @score + (if old @has_taken_hint { 0 } else { 1 }) and not @has_taken_hint
   }
 
   claim identical(@categories, old @categories)
@@ -116,6 +145,8 @@ pub fn Game.play(edit self, word: Str) {
 
 // Returns the words that would be accepted now.
 pub fn Game.answers(self) -> List<Text> {
+  claim every word: Text { result.has(word) == @is_answer(word) }
+
   category = @category() else return []
   category.words.filter(word => can_play(word, @keyboard, @used))
 }
@@ -131,6 +162,11 @@ pub fn Game.hint(self) -> Text? {
 
 // Returns the hint, at the cost of this turn's point.
 pub fn Game.take_hint(edit self) -> Text? {
+  claim if result is some(word) { @is_answer(word) and @has_taken_hint } else { @is_exhausted() }
+
+  // Asking again gives the same one.
+  claim result == (old self).hint() and result == @hint()
+
   word = try @hint()
   @has_taken_hint = true
   word
