@@ -27,9 +27,18 @@ pub type App {
   claim every method except [play_again] {
     if (old @phase) is :over { @phase is :over and identical(@game, old @game) }
   }
+  // Only Enter and a new game can change the heat, the used words, the category or the score.
+  claim every method except [submit, play_again] { @game.is_same_turn(old @game) }
+  // Only a hint forfeits a turn's point, and only playing the turn lifts that.
+  claim every method except [ask_for_hint, submit, play_again] {
+    @game.has_taken_hint == (old @game).has_taken_hint
+  }
+  // The best score never drops, and rises only to a score that was reached.
+  claim every method { @best() == max((old self).best(), @game.score) }
 
 pub fn App.new(take categories: Frozen<List<Category>>, layout: Layout, seed: Int) -> App {
   claim result.phase == if result.game.is_exhausted() { :over } else { :playing }
+  claim result.game.is_fresh() and result.draft.is_empty() and result.best() == 0
 
   first = Game.new(categories, layout, seed)
   App { phase: phase_of(first), game: first }
@@ -43,19 +52,21 @@ pub fn App.best(self) -> Size { max(@earlier_best else 0, @game.score) }
 
 pub fn App.ask_to_give_up(edit self) {
   proved require @phase is :playing
+  claim @phase is :asking_to_give_up and @draft == old @draft
 
   @phase = :asking_to_give_up
 }
 
 pub fn App.keep_playing(edit self) {
   proved require @phase is :asking_to_give_up
-  claim @phase is :playing
+  claim @phase is :playing and @draft == old @draft
 
   @phase = phase_of(@game)
 }
 
 pub fn App.give_up(edit self) {
   proved require @phase is :asking_to_give_up
+  claim @phase is :over
 
   @phase = :over
   @erase_word()
@@ -64,6 +75,7 @@ pub fn App.give_up(edit self) {
 pub fn App.play_again(edit self) {
   proved require @phase is :over
   claim @phase == if @game.is_exhausted() { :over } else { :playing }
+  claim @game.is_fresh() and @draft.is_empty()
 
   next = @game.rematch()
   self = App { phase: phase_of(next), game: next, earlier_best: @best() }
@@ -90,6 +102,9 @@ pub fn App.erase_word(edit self) {
 pub fn App.ask_for_hint(edit self) {
   proved require @phase is :playing
 
+  // There's always a hint, and Enter would accept it.
+  claim @phase is :playing and @game.is_answer(@draft) and @game.has_taken_hint
+
   @draft = @game.take_hint() else return
   @notice = none
 }
@@ -102,6 +117,17 @@ pub fn App.submit(edit self) {
   proved require @phase is :playing
   claim @game.keyboard == (old self).preview()
   claim @phase == if @game.is_exhausted() { :over } else { :playing }
+
+  // An answer is always played, and scores unless there was a hint. Anything else costs nothing.
+  claim if (old @game).is_answer(old @draft) {
+    @game.keyboard == (old @game).keyboard.after(old @draft)
+      and @game.used == (old @game).used + [old @draft]
+      and @game.score == (old @game).score + (if (old @game).has_taken_hint { 0 } else { 1 })
+      and not @game.has_taken_hint
+      and @draft.is_empty()
+  } else {
+    identical(@game, old @game) and @phase is :playing and @draft == old @draft
+  }
 
   before = @game.keyboard
   @game.play(@draft) catch refusal {

@@ -28,9 +28,7 @@ pub type Game {
   // No word counts twice.
   claim every word in @used { @used.count(other => other == word) == 1 }
   // Nothing but a word that's played heats a key, spends a word, scores or calls another category.
-  claim every method except [play] {
-    identical(self, Game { ..old self, has_taken_hint: @has_taken_hint })
-  }
+  claim every method except [play] { @is_same_turn(old self) }
 
 spec fn is_playable(word: Str, keyboard: Keyboard, used: [Text]) -> Bool {
   not used.has(word) and every byte in word.bytes {
@@ -61,6 +59,11 @@ pub spec fn Game.is_fresh(self) -> Bool {
     and @score == 0
     and not @has_taken_hint
     and every key: Letter { @keyboard.heat(key) == 0 }
+}
+
+// Whether they differ at most in whether a hint was taken.
+pub spec fn Game.is_same_turn(self, other: Game) -> Bool {
+  identical(self, Game { ..other, has_taken_hint: @has_taken_hint })
 }
 
 pub type Refusal = game_over | melted(Letter) | already_used | not_listed
