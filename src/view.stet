@@ -18,6 +18,9 @@ const bad = Style { color: :red, bold: true }
 
 // This runs again after every key or timer, so change the state only inside a handler.
 pub fn show(edit app: App) {
+  // Drawing and waiting change nothing.
+  claim if handle never called { identical(app, old app) }
+
   ui.intercept_keys(event => handle(edit app, event))
   header(app)
   ui.spacer()
@@ -41,6 +44,46 @@ table key_help(phase: Phase) -> Str {
 
 // Returns whether the event was taken.
 fn handle(edit app: App, event: Event) -> Bool {
+  spec is_turn = (old app).phase is :playing
+    and event is :key(:enter, _)
+    and (old app).game.is_answer((old app).draft)
+  spec is_rematch = (old app).phase is :over and event is :key(:char(' '), :plain)
+  spec is_giving_up = (old app).phase is :asking_to_give_up and event is :key(:enter, _)
+
+  // Enter plays an answer, and leaves the heat that was previewed.
+  claim if is_turn {
+    app.game.used == (old app).game.used + [(old app).draft]
+      and app.game.keyboard == (old app).preview()
+  }
+
+  // No other key changes the heat, the used words, the category or the score.
+  claim if not is_turn and not is_rematch { app.game.is_same_turn((old app).game) }
+
+  // Tab types an answer, and no other key forfeits a point.
+  claim if (old app).phase is :playing and event is :key(:tab, _) {
+    app.game.is_answer(app.draft)
+  } else {
+    (old app).game.has_taken_hint or not app.game.has_taken_hint
+  }
+
+  // Within a game, no key brings back one that has melted.
+  claim every key: Letter {
+    if (old app).game.keyboard.is_melted(key) and not is_rematch {
+      app.game.keyboard.is_melted(key)
+    }
+  }
+
+  // While there's an answer, the only way to end the game is Esc and then Enter.
+  claim if (old app).phase is not :over and not is_giving_up {
+    (app.phase is :over) == app.game.is_exhausted()
+  }
+
+  claim if app.phase is :asking_to_give_up {
+    (old app).phase is :asking_to_give_up or event is :key(:escape, _)
+  }
+
+  claim if event is not :key(_, _) { identical(app, old app) }
+
   :key(key, mods) = event else return false
   match (app.phase, key, mods) {
     (:playing, :char(char), :plain) => app.type_char(char)
@@ -70,6 +113,10 @@ fn header(app: App) {
 }
 
 fn floor_view(app: App) {
+  claim before floor.picture(now, word, next, _) {
+    now == app.game.keyboard and word == app.draft and next == app.preview()
+  }
+
   // The timer's only job is to make the view run again.
   if alphabet.any(key => app.game.keyboard.is_melted(key)) { _ = ui.every("lava", lava_beat) }
   beat = Size(ui.elapsed().ms() / lava_beat.ms())
