@@ -25,6 +25,8 @@ pub type Game {
   claim if @asked is none {
     every category in @categories { not has_answer(category, @keyboard, @used) }
   }
+  // The round ends with the category that's asked for.
+  claim @asked is none or @round.last() == @asked
   // No word counts twice.
   claim every word in @used { @used.count(other => other == word) == 1 }
   // Nothing but a word that's played heats a key, spends a word, scores or calls another category.
@@ -131,6 +133,11 @@ pub fn Game.play(edit self, word: Str) {
 
   claim identical(@categories, old @categories)
 
+  // A category comes twice running only if no other can be answered.
+  claim if succeeds and @asked == old @asked {
+    every at, category in @categories { @asked == at or not has_answer(category, @keyboard, @used) }
+  }
+
   // Words that need lava never get through, and nothing brings a melted key back.
   claim every key: Letter {
     if (old @keyboard).is_melted(key) {
@@ -187,8 +194,8 @@ fn answerable(categories: [Category], keyboard: Keyboard, used: [Text]) -> List<
     at < categories.size and has_answer(categories[at], keyboard, used)
   }
 
-  claim if result.is_empty() {
-    every category in categories { not has_answer(category, keyboard, used) }
+  claim every at, category in categories {
+    if has_answer(category, keyboard, used) { result.has(at) }
   }
 
   var positions = List<Size>()
@@ -203,6 +210,14 @@ fn answerable(categories: [Category], keyboard: Keyboard, used: [Text]) -> List<
 // only repeats the last one if there's no other.
 fn draw_next(choices: [Size], edit round: List<Size>, edit rng: random.Rng) -> Size? {
   claim if result is some(chosen) { choices.has(chosen) } else { choices.is_empty() }
+  claim result is none or round.last() == result
+  claim if result is some(chosen) and (old round).has(chosen) {
+    every choice in choices { (old round).has(choice) }
+  }
+
+  claim if result == (old round).last() {
+    every choice in choices { result == choice }
+  }
 
   var fresh = choices.filter(choice => not round.has(choice))
   if fresh.is_empty() {

@@ -26,7 +26,11 @@ pub fn Keyboard.new(layout: Layout) -> Keyboard {
 
 pub fn Keyboard.heat(self, key: Letter) -> Heat { @heats[key - 'a'] }
 
-pub fn Keyboard.is_melted(self, key: Letter) -> Bool { @heat(key) == melting_point }
+pub fn Keyboard.is_melted(self, key: Letter) -> Bool {
+  claim result == (@heat(key) >= 100)
+
+  @heat(key) == melting_point
+}
 
 pub fn Keyboard.can_type(self, word: Str) -> Bool {
   word.bytes.all(byte => Letter.of(byte) is some(key) and not @is_melted(key))
@@ -41,19 +45,30 @@ pub fn Keyboard.first_melted(self, word: Str) -> Letter? {
 }
 
 pub fn Keyboard.melted_since(self, earlier: Keyboard) -> List<Letter> {
+  claim every key: Letter {
+    result.has(key) == (@is_melted(key) and not earlier.is_melted(key))
+  }
+
   alphabet.filter(key => @is_melted(key) and not earlier.is_melted(key))
 }
 
 // Returns the keyboard a turn later. Its old heat spreads and fades, and the word adds more.
 pub fn Keyboard.after(self, word: Str) -> Keyboard {
+  claim result.layout == @layout
+
   // Lava never turns back into a key.
   claim every key: Letter {
     if @is_melted(key) { result.is_melted(key) }
   }
 
-  // No letter is free.
+  // No letter is free, and each warms its neighbors. The amounts are README.md's, so that a slip in
+  // a constant can't change the claim too.
   claim every key: Letter {
-    if word.bytes.has(key) { result.heat(key) >= press_heat }
+    if word.bytes.has(key) { result.heat(key) >= 20 }
+  }
+
+  claim every key: Letter {
+    if not stays_clear(@layout, word, key) { result.heat(key) >= 4 }
   }
 
   // No key melts unless the word stepped on it or next to it.
@@ -110,7 +125,7 @@ fn faded(heat: Int) -> Int { max(heat - heat / fade_parts - 1, 0) }
 
 fn Keyboard.added_heat(self, word: Str, key: Letter) -> Int {
   claim result >= press_heat * word.bytes.count(byte => byte == key)
-  claim if stays_clear(@layout, word, key) { result == 0 }
+  claim if stays_clear(@layout, word, key) { result == 0 } else { result >= splash_heat }
 
   var added = 0
   for byte in word.bytes {
