@@ -104,6 +104,7 @@ pub fn App.ask_for_hint(edit self) {
 
   // There's always a hint, and Enter would accept it.
   claim @phase is :playing and @game.is_answer(@draft) and @game.has_taken_hint
+  claim never panics
 
   @draft = @game.take_hint() else return
   @notice = none
@@ -128,6 +129,9 @@ pub fn App.submit(edit self) {
   } else {
     identical(@game, old @game) and @phase is :playing and @draft == old @draft
   }
+
+  // The screen would undo a panic, and so drop the word without saying why.
+  claim never panics
 
   before = @game.keyboard
   @game.play(@draft) catch refusal {

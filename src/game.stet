@@ -29,6 +29,7 @@ pub type Game {
   claim @asked is none or @round.last() == @asked
   // No word counts twice.
   claim every word in @used { @used.count(other => other == word) == 1 }
+  claim @score <= @used.size
   // Nothing but a word that's played heats a key, spends a word, scores or calls another category.
   claim every method except [play] { @is_same_turn(old self) }
 
