@@ -1,3 +1,5 @@
+import ./real_keyboards
+
 fn after_words(words: [Str]) -> Keyboard {
   var keyboard = Keyboard.new(:qwerty)
   for word in words { keyboard = keyboard.after(word) }
@@ -58,21 +60,17 @@ test "pressing a key always leaves it hotter than resting it would" (
   expect rested.is_melted(key) or keyboard.after("{Char(key)}").heat(key) > rested.heat(key)
 }
 
-// The keys that touch each letter from A to Z, read off a real keyboard.
-const touching = """
-  qwsz vghn xdfv serfcx wsdr drtgvc ftyhbv gyujnb ujko huikmn jiolm kop njk
-  bhjm iklp ol wa edft awedxz rfgy yhji cfgb qase zsdc tghu asx
-  """
-
 // The rule as README.md words it, with none of the code's helpers or constants.
-fn plain_after(heats: [Heat; 26], word: [Letter]) -> List<Int> {
+fn plain_after(layout: Layout, heats: [Heat; 26], word: [Letter]) -> List<Int> {
   var next = List<Int>()
-  for at, neighbors in touching.words().list() {
+  for at in 0..26 {
+    key = Letter('a' + at)
+    neighbors = real_keyboards.touching(layout, key)
     var heat: Int = heats[at]
-    heat += neighbors.bytes.sum(other => heats[other - 'a'] - heats[at]) / 32
+    heat += neighbors.sum(other => heats[other - 'a'] - heats[at]) / 32
     heat = max(heat - heat / 12 - 1, 0)
-    heat += 20 * word.count(letter => letter - 'a' == at)
-    heat += 4 * word.count(letter => neighbors.bytes.has(letter))
+    heat += 20 * word.count(letter => letter == key)
+    heat += 4 * word.count(letter => neighbors.has(letter))
     next.push(if heats[at] == 100 or heat > 100 { 100 } else { heat })
   }
 
@@ -80,6 +78,8 @@ fn plain_after(heats: [Heat; 26], word: [Letter]) -> List<Int> {
 }
 
 test "a turn agrees with a plain model" (heats: [Heat; 26], word: List<Letter>) {
-  after = Keyboard { layout: :qwerty, heats }.after(word.map(letter => "{Char(letter)}").join(""))
-  for at, heat in plain_after(heats, word) { expect after.heats[at] == heat }
+  for layout in Layout.all {
+    after = Keyboard { layout, heats }.after(word.map(letter => "{Char(letter)}").join(""))
+    for at, heat in plain_after(layout, heats, word) { expect after.heats[at] == heat }
+  }
 }

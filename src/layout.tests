@@ -1,3 +1,5 @@
+import ./real_keyboards
+
 fn neighbors(layout: Layout, letter: Letter) -> List<Letter> {
   alphabet.filter(other => layout.are_neighbors(letter, other))
 }
@@ -19,4 +21,11 @@ test "a layout has each letter once" {
 test "the neighbors depend on the layout" {
   expect neighbors(:dvorak, 'e') == "jopqu".bytes
   expect neighbors(:azerty, 'a') == "qz".bytes
+}
+
+test "on every layout, every key's neighbors are those on a real keyboard" {
+  layout = each(Layout.all)
+  for letter in alphabet {
+    expect neighbors(layout, letter) == real_keyboards.touching(layout, letter)
+  }
 }

@@ -1,6 +1,7 @@
 // A Session runs the view with no terminal.
 import random
 import ./categories { Category, built_in }
+import ./real_keyboards
 
 // Returns a game with one category.
 fn app_with(answers: Str) -> App {
@@ -193,6 +194,26 @@ test "the screen counts the answers that are left, and lists the latest words" {
 test "every layout fits on a screen of 80 by 24" {
   var app = App.new(Frozen.of(built_in), each(layout.Layout.all), 0)
   expect press(edit app, "").count("▐  0° ▌") == 26
+}
+
+test "every layout is drawn with its keys where a real keyboard has them" {
+  chosen = each(layout.Layout.all)
+  var app = App.new(Frozen.of(built_in), chosen, 0)
+  rows = press(edit app, "").lines().filter(line => line.contains("▐") and not line.contains("°"))
+  expect rows.size == 3
+
+  // A key is 7 columns wide, and the lower rows start about a quarter and three quarters of a key
+  // in.
+  var margins = Set<Int>()
+  for row, legends in real_keyboards.legends(chosen) {
+    for at, legend in legends.bytes {
+      key = Letter.of(legend) else continue
+      (left, some(_)) = rows[row].cut_text("▐ {capital(key)}") else panic("it isn't in that row")
+      margins.add(left.char_count() - 7 * at - [0, 1, 5][row])
+    }
+  }
+
+  expect margins.size == 1
 }
 
 test "a window that would cut off some keys says so, until it's enlarged" {
