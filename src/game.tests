@@ -103,3 +103,26 @@ test "a hint costs the point for its turn, whatever is then played" {
   game.play(game.take_hint() else panic("one is left"))
   expect game.score == 1 and game.take_hint() is none
 }
+
+// Returns the categories that a game calls first, when it's played by hints.
+fn first_calls(take game: Game) -> List<Text> {
+  var calls = List<Text>()
+  while calls.size < 6 and game.category() is some(category) {
+    calls.push(category.call)
+    game.play(game.take_hint() else panic("it can't be answered"))
+  }
+
+  calls
+}
+
+test "each seed, and each rematch, calls the categories in another order" {
+  var orders = Set<List<Text>>()
+  for seed in 0..5 {
+    game = Game.new(Frozen.of(built_in), :qwerty, seed)
+    for played in [copy game, game.rematch(), game.rematch().rematch()] {
+      orders.add(first_calls(played))
+    }
+  }
+
+  expect orders.size == 15
+}

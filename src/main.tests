@@ -2,6 +2,7 @@
 import sockets { FakeSignals }
 import system { FakeEnv, FakeLog, FakeStdin, FakeStdout }
 import unix { FakeTerminal }
+import ./game { Game }
 
 with Env = FakeEnv.new(),
   Log = FakeLog.new(),
@@ -52,4 +53,70 @@ test "an unknown layout is refused" {
   run_as_written()
   Env.arguments = ["--layout", "piano"]
   expect main() == 2
+}
+
+// Runs the program on these keys, a second apart, and returns all that it wrote.
+fn output_of(keys: [Text]) -> Text {
+  Stdout.out.clear()
+  for at, some_keys in keys { Stdin.after(1s * (at + 1), some_keys) }
+  expect main() == 0
+  Stdout.out.utf8_lossy()
+}
+
+const give_up: List<Text> = ["\x1b", "\r"]
+const play_again: List<Text> = [" "]
+const quit: List<Text> = ["\x1b"]
+
+// Returns the keys that play the game's next turns, each with the first answer in the list.
+fn turns(take game: Game, count: Size) -> List<Text> {
+  var keys = List<Text>()
+  for _ in 0..count {
+    word = game.answers().first() else panic("the game ended early")
+    keys.push("{word}\r")
+    game.play(word)
+  }
+
+  keys
+}
+
+fn game_with(seed: Int) -> Game { Game.new(Frozen.of(categories.built_in), :qwerty, seed) }
+
+test "--seed decides the game, so that words worked out beforehand all score" {
+  run_as_written()
+  seed = each(0, 7, -7, Int.max_value())
+  Env.arguments = ["--seed", "{seed}"]
+  expect output_of(turns(game_with(seed), 5) + give_up + quit).ends_with("best score was 5.\n")
+}
+
+// Three hinted turns, in each of two games.
+fn two_short_games() -> List<Text> {
+  one: List<Text> = ["\t", "\r", "\t", "\r", "\t", "\r"]
+  one + give_up + play_again + one + give_up + quit
+}
+
+test "the same seed and keys give the same screens, even in a second game" {
+  run_as_written()
+  Env.arguments = ["--seed", "7"]
+  first = output_of(two_short_games())
+  expect output_of(two_short_games()) == first
+  Env.arguments = ["--seed", "8"]
+  expect output_of(two_short_games()) != first
+}
+
+test "without a seed, each run is a different game" {
+  run_as_written()
+  expect output_of(two_short_games()) != output_of(two_short_games())
+}
+
+test "a seed that isn't a whole number is refused" {
+  run_as_written()
+  Env.arguments = ["--seed", each("seven", "1.5", "9223372036854775808")]
+  expect main() == 2
+}
+
+test "quitting prints the best score of all the games, and not the last" {
+  run_as_written()
+  Env.arguments = ["--seed", "7"]
+  keys = turns(game_with(7), 3) + give_up + play_again + give_up + play_again + give_up + quit
+  expect output_of(keys).ends_with("Your best score was 3.\n")
 }
