@@ -83,6 +83,12 @@ pub fn App.play_again(edit self) {
 
 // Only letters count, so "Polar bear" is typed as polarbear.
 pub fn App.type_char(edit self, char: Char) {
+  claim if char is 'a'..='z' | 'A'..='Z' {
+    @draft.bytes == (old @draft).bytes + [u8(Int(char)).lower_ascii()]
+  } else {
+    identical(self, old self)
+  }
+
   letter = Letter.of(Int(char.lower_ascii())) else return
   @draft.push(letter)
   @notice = none

@@ -42,6 +42,29 @@ test "capitals, spaces and corrections are all fine" {
   expect screen_after(keys).contains("PASSIONFRUIT made it across.")
 }
 
+test "a character that isn't a letter from A to Z is ignored" {
+  // The ASCII ones are on either side of the letters. The low byte of š is an a, and the last is
+  // the Kelvin sign, whose lower case is a k.
+  char = each("@", "[", "`", "\{", "7", "'", "é", "É", "ß", "š", "ж", "🔥", "\u{212a}")
+  expect screen_after("fi{char}g") == screen_after("fig")
+  expect screen_after("fog\r{char}") == screen_after("fog\r")
+}
+
+test "Alt, Ctrl and the arrows don't type letters" {
+  expect screen_after("fi" + each("\x1bg", "\x07", "\x1b[A", "\x1bOP")) == screen_after("fi")
+}
+
+test "a paste is ignored on every screen, even if it has keys that would act there" {
+  var app = app_with("fig kiwi")
+  pasted = each("fig", "g\r", "\r", "\t", " ", "\x7f")
+  for keys in ["", "fi", "g", "\x1b", "\r"] {
+    before = press(edit app, keys)
+    expect press(edit app, "\x1b[200~{pasted}\x1b[201~") == before
+  }
+
+  expect app.phase is :over
+}
+
 test "a melted key turns to lava" {
   screen = screen_after("banana\rpapaya\r")
   expect screen.contains("PAPAYA melted A!")

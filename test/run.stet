@@ -29,6 +29,10 @@ fn main() {
   var screen = tui.Pane.new(80, 24, 0)
   wait_for(terminal, edit screen, "THE KEYBOARD IS LAVA")
 
+  // The emulator marks a paste as one only if the program asked it to, as a real terminal does.
+  terminal.add("q".bytes + screen.encode_event(:paste("pasted\r"), 0, 0) + "ézq".bytes)
+  wait_for(terminal, edit screen, " QZQ")
+
   // A word has no limit on its length, and a hint replaces it.
   terminal.add(("x".repeat(4000) + "end\r").bytes)
   wait_for(terminal, edit screen, "XXEND")
