@@ -141,6 +141,88 @@ test "whatever is pressed, a category that's on the screen has an answer" (strok
   }
 }
 
+// What a player could keep track of on paper, from README.md and NOTES.md.
+data Tally {
+  phase: Phase = :playing,
+  draft: Text = "",
+  used: List<Text> = [],
+  hint: Text? = none,
+  score: Int = 0,
+  best: Int? = none,
+}
+
+// The heat has a model of its own, so this one is told which keys are lava.
+fn Tally.answers(self, lava: [Letter]) -> List<Str> {
+  ["banana", "papaya", "pear", "fig"].filter(word => {
+    not @used.has(word) and not lava.any(key => word.bytes.has(key))
+  })
+}
+
+// Takes one key, given the lava before it and the draft after it, which is how it learns a hint.
+fn Tally.follow(edit self, key: u8, lava: [Letter], new_draft: Str) {
+  match (@phase, key) {
+    (:playing, 'a'..='z') => @draft.push(key)
+    (:playing, 0x7f | 0x08) => _ = @draft.pop()
+    (:playing, 0x15 | 0x17) => @draft = ""
+    (:playing, '\t') => {
+      @draft = @hint else new_draft
+      @hint = @draft
+      expect @answers(lava).has(@draft)
+    }
+    (:playing, '\r') if @answers(lava).has(@draft) => {
+      @used.push(replace(edit @draft, ""))
+      if @hint.take() is none { @score += 1 }
+    }
+    (:playing, 0x1b) => @phase = :asking_to_give_up
+    (:asking_to_give_up, 0x1b) => @phase = :playing
+    (:asking_to_give_up, '\r') => (@phase, @draft) = (:over, "")
+    (:over, ' ') => self = Tally { best: max(@best else 0, @score) }
+    else => {}
+  }
+}
+
+fn lava_keys(app: App) -> List<Letter> {
+  layout.alphabet.filter(key => app.game.keyboard.heat(key) == 100)
+}
+
+fn check_against_tally(keys: Str) {
+  var app = app_with("banana papaya pear fig"), tally = Tally {}
+  for key in keys.bytes {
+    lava = lava_keys(app)
+    screen = press(edit app, "{Char(key)}")
+    tally.follow(key, lava, app.draft)
+    left = tally.answers(lava_keys(app)).size
+    if left == 0 { tally.phase = :over }
+
+    expect app.draft == tally.draft and app.game.used == tally.used
+    expect screen.contains("Name a fruit") == (tally.phase is :playing)
+    expect screen.contains(" {left} answer") == (tally.phase is :playing)
+    expect screen.contains("won't score") == (tally.phase is :playing and tally.hint is not none)
+    expect screen.contains("Give up this game?") == (tally.phase is :asking_to_give_up)
+    expect screen.contains("GAME OVER") == (tally.phase is :over)
+    expect screen.contains("No answer is left") == (left == 0)
+    expect screen.contains("Score {tally.score}")
+    expect screen.contains("Best {max(tally.best else 0, tally.score)}") == (tally.best is not none)
+    is_record = tally.phase is :over and tally.best is some(best) and tally.score > best
+    expect screen.contains("best yet") == is_record
+  }
+}
+
+test "whatever is pressed, the screen agrees with a tally on paper" (strokes: List<Stroke>) {
+  set_time_limit(120s)
+  check_against_tally(strokes.map(keys_of).join(""))
+}
+
+test "the tally agrees through ties, records, and a hint that outlasts a refusal and Esc" {
+  check_against_tally(
+    each(
+      "fig\r\x1b\r fig\r\x1b\r fig\rpear\r\x1b\r \x1b\r ",
+      "\tx\r\x1b\x1b\x7f\t\x17fig\rpearr\x08\r",
+      "banana\rpapaya\rpear\r\x15fig\r\r\t pear\r",
+    )
+  )
+}
+
 test "a screen of any size can be drawn" (columns: u8, rows: u8) {
   var app = app_with("banana papaya fig"), session = ui.Session.new((Int(columns), Int(rows)))
   session.send_keys("banana\rpapaya\rfig")
