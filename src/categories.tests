@@ -15,3 +15,27 @@ test "every category has a hundred answers, and one without each vowel" {
 }
 
 test "a name of two words is run together" { expect built_in[0].words.has("polarbear") }
+
+test "each call goes with its own list" {
+  samples = [
+    ("an animal", "giraffe"),
+    ("a part of the body", "elbow"),
+    ("something to wear", "trousers"),
+    ("a color", "magenta"),
+    ("a country", "peru"),
+    ("a dish or a snack", "pizza"),
+    ("something in a home", "sofa"),
+    ("a musical instrument", "violin"),
+    ("a job", "dentist"),
+    ("a tree, a flower or an herb", "tulip"),
+    ("a fruit or a vegetable", "cabbage"),
+    ("a sport or a game", "tennis"),
+    ("a tool", "pliers"),
+    ("a vehicle", "tractor"),
+  ]
+
+  expect built_in.size == samples.size
+  for (call, word) in samples {
+    expect built_in.any(category => category.call == call and category.words.has(word))
+  }
+}

@@ -284,6 +284,25 @@ test "all through a game, the numbers in the preview are the numbers after Enter
   }
 }
 
+test "all through a game, the screen names the category and the keys that are about to melt" {
+  var app = App.new(Frozen.of(built_in), each(layout.Layout.all), 0)
+  while app.game.category() is some(called) {
+    category = copy called
+    lava = lava_keys(app)
+    before = press(edit app, "\t")
+    expect before.lines().any(line => line.trim() == "Name {category.call}")
+    expect category.words.has(app.draft)
+
+    after = press(edit app, "\r")
+    melted = lava_keys(app).filter(key => not lava.has(key))
+    names = melted.map(key => "{Char(key.upper_ascii())}").join(", ")
+    expect before.count("MELTS") == melted.size
+    expect before.contains("Safe.") == melted.is_empty()
+    expect before.contains("this will melt {names}.") == not melted.is_empty()
+    expect after.contains("melted {names}!") == not melted.is_empty()
+  }
+}
+
 test "Tab types an answer, which doesn't score" {
   screen = screen_after("banana\rpapaya\rfig\rxyz\t")
   expect screen.contains("KIWI") and not screen.contains("XYZ") and screen.contains("won't score")
