@@ -8,6 +8,8 @@ import ./layout { Letter, alphabet, capital }
 
 const lava_beat = 200ms
 const trail_words = 5
+const prompt_rows = 5
+const enlarge_request = "Enlarge the window to see the keys."
 
 const title_style = Style { color: :numbered(202), bold: true }
 const strong = Style { bold: true }
@@ -22,9 +24,14 @@ pub fn show(edit app: App) {
   claim if handle never called { identical(app, old app) }
 
   ui.intercept_keys(event => handle(edit app, event))
-  header(app)
+  ui.with_size((_, rows) => draw(app, rows))
+}
+
+fn draw(app: App, rows: Size) {
+  // If the header and the prompt would fill the window, the floor has no row to ask for more in.
+  if rows <= 1 + prompt_rows { ui.label(enlarge_request, style: caution) } else { header(app) }
   ui.spacer()
-  ui.column(height: :fixed(5), () => match app.phase {
+  ui.column(height: :fixed(prompt_rows), () => match app.phase {
     :playing => prompt(app)
     :asking_to_give_up => centered("Give up this game?", caution)
     :over => outcome(app)
@@ -126,7 +133,7 @@ fn floor_view(app: App) {
       frame.put_frame((frame.columns - picture.columns) / 2, 0, picture)
     } else {
       // Part of a keyboard could hide the very key that's about to melt.
-      frame.put(1, 0, "Enlarge the window to see the keys.", caution)
+      frame.put(1, 0, enlarge_request, caution)
     }
   })
 }

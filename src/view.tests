@@ -347,3 +347,18 @@ test "a window that would cut off some keys says so, until it's enlarged" {
   session.resize((70, 20))
   expect render(edit session, edit app).count("▐  0° ▌") == 26
 }
+
+test "a window shows every key or asks to be enlarged, on every layout" {
+  var app = App.new(Frozen.of(built_in), each(layout.Layout.all), 0)
+  for columns in [20, 40, 69, 70, 71, 72, 74, 75, 76, 80] {
+    for rows in 1..=24 {
+      var session = ui.Session.new((columns, rows))
+      screen = render(edit session, edit app)
+
+      // The ellipsis for the lines below may cover the last key's bottom right corner.
+      is_whole = screen.count("▐  0° ▌") == 26 and screen.count("▝▀▀▀▀▀") == 26
+      expect is_whole != screen.contains("Enlarge the window")
+      expect is_whole or not screen.contains("▐")
+    }
+  }
+}
