@@ -22,6 +22,7 @@
   letter from A to Z is ignored too, and so is a paste.
 - A word has to be spelled as it's listed. If dropping a final S would make it an answer, the refusal
   says so.
+- Ctrl-H erases a letter as Backspace does, and Ctrl-W the whole word as Ctrl-U does.
 - A refused word stays on the screen to be corrected.
 - A word may melt a key that it uses, even several times over, and still counts.
 - Categories come in rounds, in which each that can be answered comes up once, in a random order.
@@ -31,4 +32,5 @@
 - Temperatures are whole degrees, and never below 0. What spreads and what fades is rounded toward 0.
 - The best score lasts until the program ends, and is printed on quitting. Nothing is saved.
 - Ctrl-C leaves at once, with exit code 130.
-- A window that's too small for the whole keyboard shows a request to enlarge it in its place.
+- A window that's too small for the whole keyboard shows a request to enlarge it in its place. With
+  six rows or fewer, the request replaces the title and the score.

@@ -31,20 +31,43 @@ The game ends when no category has an unused answer that you can type. There are
 about 2,900 answers, in src/words/.
 
 ## What's proved
-These hold for any word lists and any layout.
+These hold for any word lists, on all five layouts, whatever keys you press.
 
-- A word is accepted exactly when it's in the category, unused and free of melted keys. A refused
-  word changes nothing in the game.
-- The category that's asked for has such a word, and the game runs out of categories only when none
-  has one. A hint is always such a word.
-- The preview's temperatures are the ones that Enter leaves, whether it accepts the word or not.
-- A melted key never comes back during a game, and no word counts twice.
-- A key that a word uses ends the turn at 20° or more. A key that the word neither uses nor passes
-  next to doesn't melt, and if it's warm it cools, unless a hotter key is beside it.
+- Enter accepts a word exactly when it's in the category, unused and spelled with letters that
+  haven't melted. It scores one point, or none after a hint. No word counts twice in a game.
+- A refused word changes nothing in the game, not even the score, and the reason for refusing it is
+  true.
+- Only an accepted word or a new game changes the heat, the used words, the category or the score.
+  Typing, erasing, a hint, Esc, a paste and waiting don't. Only Tab forfeits a point.
+- Until the game is over, the category that's asked for has a word that would be accepted, and Tab
+  types such a word. Neither Enter on a word nor Tab can crash, short of running out of memory.
+- The game is over as soon as no category has such a word, and no sooner unless you confirm that you
+  give up. Then it stays as it ended until you play again.
+- The preview's temperatures are the ones that Enter on that word leaves, whether it's accepted or
+  not.
+- During a game, a melted key never comes back, and a category comes twice running only if no other
+  can be answered.
+- A key that a word uses ends the turn at 20° or more, and one that touches it at 4° or more. Any
+  other key doesn't melt, and if it's warm it cools, unless a hotter key is beside it.
+- A new game starts cold, with no words used and no points. The best score is the highest reached.
+
+The proofs start at the event that the terminal library hands to `handle` in src/view.stet. They end
+at the state that the screen is drawn from, and the temperatures that are passed to src/floor.stet.
+Those about heat take "touches" to mean whatever src/layout.stet says.
 
 ## What's only tested
-The exact amounts of heat, which keys touch, the score, the order of the categories, the keys that
-you press and all of the drawing. One test plays whole games and compares the preview's numbers on
-the screen with those after Enter. The lists are tested for their form, but whether a word belongs
-in one is a matter of judgment. Indexes and arithmetic that the compiler can't prove safe are checked
-at run time.
+- Which keys touch and where they're drawn, for every key of every layout, against a separate
+  description of real keyboards.
+- The exact amounts of heat, against a plain model on every layout.
+- That the screen shows the state faithfully. Whole games compare the preview's numbers and warnings
+  with what follows Enter, and random keys compare the score and the messages with a plain tally.
+  Colors aren't checked.
+- That the letters, the erasing keys, Esc and Space do their jobs, and that the terminal marks a
+  paste as one.
+- That categories come in rounds, in a random order, and that a turn's hint stays the same.
+- `--layout`, `--seed`, the exit codes and the score that's printed on quitting.
+- The form of the lists, and one sample from each. Whether a word belongs in one is a matter of
+  judgment.
+
+## What's checked at run time
+Indexes and arithmetic that aren't proved safe, mostly in the drawing.
