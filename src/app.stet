@@ -136,6 +136,10 @@ pub fn App.submit(edit self) {
     identical(@game, old @game) and @phase is :playing and @draft == old @draft
   }
 
+  claim if not (old @draft).is_empty() and (old @game).refusal(old @draft) is some(reason) {
+    @notice == :refused(reason)
+  }
+
   // The screen would undo a panic, and so drop the word without saying why.
   claim never panics
 

@@ -57,10 +57,12 @@ fn handle(edit app: App, event: Event) -> Bool {
   spec is_rematch = (old app).phase is :over and event is :key(:char(' '), :plain)
   spec is_giving_up = (old app).phase is :asking_to_give_up and event is :key(:enter, _)
 
-  // Enter plays an answer, and leaves the heat that was previewed.
+  // Enter plays and scores an answer, and leaves the heat that was previewed.
   claim if is_turn {
     app.game.used == (old app).game.used + [(old app).draft]
       and app.game.keyboard == (old app).preview()
+      and app.game.score
+        == (old app).game.score + (if (old app).game.has_taken_hint { 0 } else { 1 })
   }
 
   // No other key changes the heat, the used words, the category or the score.
