@@ -110,6 +110,18 @@ test "giving up takes a second key, and shows an answer" {
   expect press(edit app, "\r").contains("For a fruit, you could have said KIWI.")
 }
 
+// Keys that are in one call of `press` arrive together, as they do through tmux or a slow link.
+test "answering no and quickly playing a word doesn't give up" {
+  var app = app_with("fig kiwi")
+  (draft, rest) = each(("fig", "\r"), ("", "fig\r"))
+  expect press(edit app, "{draft}\x1b").contains("Give up this game?")
+  expect press(edit app, "\x1b{rest}").contains("FIG made it across.")
+}
+
+test "Esc and a quick Enter or Tab neither plays the word nor forfeits its point" {
+  expect screen_after("fig\x1b" + each("\r", "\t")) == screen_after("fig")
+}
+
 test "another game starts cold, with every word back, and the best score is kept" {
   var app = app_with("fig kiwi")
   screen = press(edit app, "fig\r\t\r ")
