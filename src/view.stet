@@ -51,11 +51,13 @@ table key_help(phase: Phase) -> Str {
 
 // Returns whether the event was taken.
 fn handle(edit app: App, event: Event) -> Bool {
-  spec is_turn = (old app).phase is :playing
-    and event is :key(:enter, _)
-    and (old app).game.is_answer((old app).draft)
+  spec may_follow_esc = event is :key(_, held) and held.has_alt
+  spec was_asking = (old app).phase is :asking_to_give_up
+  spec is_in_play = if may_follow_esc { was_asking } else { (old app).phase is :playing }
+  spec is_turn =
+    is_in_play and event is :key(:enter, _) and (old app).game.is_answer((old app).draft)
   spec is_rematch = (old app).phase is :over and event is :key(:char(' '), :plain)
-  spec is_giving_up = (old app).phase is :asking_to_give_up and event is :key(:enter, _)
+  spec is_giving_up = was_asking and event is :key(:enter, _) and not may_follow_esc
 
   // Enter plays and scores an answer, and leaves the heat that was previewed.
   claim if is_turn {
@@ -69,7 +71,7 @@ fn handle(edit app: App, event: Event) -> Bool {
   claim if not is_turn and not is_rematch { app.game.is_same_turn((old app).game) }
 
   // Tab types an answer, and no other key forfeits a point.
-  claim if (old app).phase is :playing and event is :key(:tab, _) {
+  claim if is_in_play and event is :key(:tab, _) {
     app.game.is_answer(app.draft)
   } else {
     (old app).game.has_taken_hint or not app.game.has_taken_hint
@@ -87,8 +89,9 @@ fn handle(edit app: App, event: Event) -> Bool {
     (app.phase is :over) == app.game.is_exhausted()
   }
 
+  // The question doesn't outlast an Esc that came with the next key.
   claim if app.phase is :asking_to_give_up {
-    (old app).phase is :asking_to_give_up or event is :key(:escape, _)
+    (was_asking and not may_follow_esc) or event is :key(:escape, _)
   }
 
   claim if event is not :key(_, _) { identical(app, old app) }

@@ -118,6 +118,19 @@ test "answering no and quickly playing a word doesn't give up" {
   expect press(edit app, "\x1b{rest}").contains("FIG made it across.")
 }
 
+test "after answering no, a key does the same however soon it follows the Esc" {
+  // Esc and [ only begin an arrow or the like. Ctrl-C and Ctrl-Z are the library's.
+  for byte in 1..128 {
+    if byte is 0x03 | 0x1a | 0x5b { continue }
+    key = Char(u8(byte))
+    var slow = app_with("fig kiwi")
+    _ = press(edit slow, "fig\x1b")
+    var quick = copy slow
+    _ = press(edit slow, "\x1b")
+    expect press(edit quick, "\x1b{key}") == press(edit slow, "{key}")
+  }
+}
+
 test "Esc and a quick Enter or Tab neither plays the word nor forfeits its point" {
   expect screen_after("fig\x1b" + each("\r", "\t")) == screen_after("fig")
 }
