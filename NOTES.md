@@ -23,6 +23,8 @@
 - A word has to be spelled as it's listed. If dropping a final S would make it an answer, the refusal
   says so.
 - Ctrl-H erases a letter as Backspace does, and Ctrl-W the whole word as Ctrl-U does.
+- Esc and a quick second key look the same as that key with Alt. At "Give up this game?" they count
+  as Esc and then the key. During play, Enter, Tab and letters do nothing with Alt.
 - A refused word stays on the screen to be corrected.
 - A word may melt a key that it uses, even several times over, and still counts.
 - Categories come in rounds, in which each that can be answered comes up once, in a random order.

@@ -1,6 +1,6 @@
 // What the screen shows, and what each key does.
 import extra/term_ui as ui
-import extra/tui { Event, Style }
+import extra/tui { Event, Mods, Style }
 import ./app { App, Notice, Phase }
 import ./floor
 import ./game { Refusal }
@@ -50,6 +50,9 @@ table key_help(phase: Phase) -> Str {
 }
 
 // Returns whether the event was taken.
+//
+// A terminal sends Esc and a quick second key just as it sends that key with Alt, and in tmux half
+// a second is quick. So a key with Alt is read in whichever way can't cost the player anything.
 fn handle(edit app: App, event: Event) -> Bool {
   spec may_follow_esc = event is :key(_, held) and held.has_alt
   spec was_asking = (old app).phase is :asking_to_give_up
@@ -96,13 +99,19 @@ fn handle(edit app: App, event: Event) -> Bool {
 
   claim if event is not :key(_, _) { identical(app, old app) }
 
-  :key(key, mods) = event else return false
+  :key(key, sent_mods) = event else return false
+  var mods = sent_mods
+  if app.phase is :asking_to_give_up and mods.has_alt {
+    app.keep_playing()
+    mods = without_esc(mods)
+  }
+
   match (app.phase, key, mods) {
     (:playing, :char(char), :plain) => app.type_char(char)
     (:playing, :backspace, _) | (:playing, :char('h'), :ctrl) => app.erase_letter()
     (:playing, :char('u' | 'w'), :ctrl) => app.erase_word()
-    (:playing, :enter, _) => app.submit()
-    (:playing, :tab, _) => app.ask_for_hint()
+    (:playing, :enter, _) if not mods.has_alt => app.submit()
+    (:playing, :tab, _) if not mods.has_alt => app.ask_for_hint()
     (:playing, :escape, _) => app.ask_to_give_up()
     (:asking_to_give_up, :enter, _) => app.give_up()
     (:asking_to_give_up, :escape, _) => app.keep_playing()
@@ -113,6 +122,11 @@ fn handle(edit app: App, event: Event) -> Bool {
   }
 
   true
+}
+
+// Of the modifiers that a key had before Esc was joined to it, only Ctrl matters here.
+fn without_esc(mods: Mods) -> Mods {
+  if mods.has_ctrl { :ctrl } else { :plain }
 }
 
 fn header(app: App) {
