@@ -89,6 +89,13 @@ test "a refusal says why, and the word stays to be corrected" {
   expect screen_after("figs\r\x7f\r").contains("Score 1")
 }
 
+test "a plural is pointed out even if S is lava or the plural is used" {
+  var melted = app_with("sassafras cress fig"), spent = app_with("fig figs")
+  screen = press(edit melted, "sassafras\rcress\rfigs\r")
+  expect screen.contains("S is lava! Try just FIG. No heat added.")
+  expect press(edit spent, "figs\rfigs\r").contains("You've used that one. Try just FIG.")
+}
+
 test "Enter with no word does nothing" { expect screen_after("\r") == screen_after("") }
 
 test "a draft that's wider than the screen shows its end" {
