@@ -96,6 +96,20 @@ test "a plural is pointed out even if S is lava or the plural is used" {
   expect press(edit spent, "figs\rfigs\r").contains("You've used that one. Try just FIG.")
 }
 
+test "whatever a word is refused for, it's told to drop its S exactly when that would work" {
+  var app = app_with("sassafras cress banana papaya fig figs pear kiwi")
+  _ = press(edit app, each("", "sassafras\rcress\r") + each("", "banana\rpapaya\r"))
+  _ = press(edit app, each("", "fig\r", "figs\r"))
+  for stem in ["", "fig", "figs", "pear", "cres", "fog"] {
+    var with_s = copy app, without_s = copy app
+    screen = press(edit with_s, "{stem}s\r")
+    _ = press(edit without_s, "{stem}\r")
+    is_due = with_s.game.score == app.game.score and without_s.game.score > app.game.score
+    expect screen.contains("Try just") == is_due
+    expect screen.contains("Try just {stem.upper_ascii()}.") == is_due
+  }
+}
+
 test "Enter with no word does nothing" { expect screen_after("\r") == screen_after("") }
 
 test "a draft that's wider than the screen shows its end" {
