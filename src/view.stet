@@ -227,13 +227,17 @@ fn forecast_line(app: App) {
 }
 
 fn reason(app: App, refusal: Refusal) -> Text {
-  match refusal {
+  why: Text = match refusal {
     :game_over => "The game is over."
     :melted(key) => "{capital(key)} is lava!"
     :already_used => "You've used that one."
-    :not_listed if app.draft.strip_suffix("s") is some(one) and app.game.refusal(one) is none =>
-      "Try just {one.upper_ascii()}."
     :not_listed => "That's not on my list."
+  }
+
+  if app.draft.strip_suffix("s") is some(one) and app.game.refusal(one) is none {
+    "{why} Try just {one.upper_ascii()}."
+  } else {
+    why
   }
 }
 
