@@ -73,9 +73,13 @@ fn handle(edit app: App, event: Event) -> Bool {
   // No other key changes the heat, the used words, the category or the score.
   claim if not is_turn and not is_rematch { app.game.is_same_turn((old app).game) }
 
-  // Tab types an answer, and no other key forfeits a point.
+  // Space starts a cold game, and no key loses the best score or invents one.
+  claim if is_rematch { app.game.is_fresh() }
+  claim app.best() == max((old app).best(), app.game.score)
+
+  // Tab types an answer and forfeits its point, which no other key does.
   claim if is_in_play and event is :key(:tab, _) {
-    app.game.is_answer(app.draft)
+    app.game.is_answer(app.draft) and app.game.has_taken_hint
   } else {
     (old app).game.has_taken_hint or not app.game.has_taken_hint
   }
