@@ -6,6 +6,15 @@
   temperatures appear as soon as the letters make an answer.
 - **May a word be used again in another category?** No. ORANGE is spent as a color once it has been
   a fruit.
+- **Should a letter answer "Give up this game?" with no?** Today only Esc does. So a player who
+  presses Esc by accident, and types a word and Enter without looking, gives up. The same happens if
+  the Esc that answers no is followed at once by a capital O or a [ and one more key, since the
+  terminal library takes those for a special key and the Esc is lost.
+- **Should a window of 18 or 19 rows ask to be enlarged?** Today it shows the whole keyboard, but
+  not the line that names the keys, so nothing says how to answer the question or play again. With
+  dvorak at 75 by 18, an ellipsis also covers a corner of Z.
+- **Should é count as E?** Today a letter with an accent is ignored, so "jalapeño" and "crêpe" are
+  refused, and have to be typed as JALAPENO and CREPE.
 
 ## Rules that must always hold
 1. A word that needs a melted key is refused, and a refused word costs me nothing.

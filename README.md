@@ -40,7 +40,9 @@ These hold for any word lists, on all five layouts, whatever keys you press.
 - Only an accepted word or a new game changes the heat, the used words, the category or the score.
   Typing, erasing, a hint, Esc, a paste and waiting don't. Only Tab forfeits a point.
 - Until the game is over, the category that's asked for has a word that would be accepted, and Tab
-  types such a word. Neither Enter on a word nor Tab can crash, short of running out of memory.
+  types such a word.
+- Playing a word and finding a hint can't crash, short of running out of memory. Drawing the screen
+  afterward isn't covered.
 - The game is over as soon as no category has such a word, and no sooner unless you confirm that you
   give up. Then it stays as it ended until you play again.
 - The preview's temperatures are the ones that Enter on that word leaves, whether it's accepted or
@@ -58,16 +60,20 @@ Those about heat take "touches" to mean whatever src/layout.stet says.
 ## What's only tested
 - Which keys touch and where they're drawn, for every key of every layout, against a separate
   description of real keyboards.
-- The exact amounts of heat, against a plain model on every layout.
+- The exact amounts of heat, and so how soon a key melts, against a plain model on every layout.
 - That the screen shows the state faithfully. Whole games compare the preview's numbers and warnings
   with what follows Enter, and random keys compare the score and the messages with a plain tally.
   Colors aren't checked.
+- The wording of a refusal, and its advice to drop a final S.
 - That the letters, the erasing keys, Esc and Space do their jobs, and that the terminal marks a
   paste as one.
+- That when Esc answers "Give up this game?", a key that follows at once does its usual job.
+  NOTES.md names two keys that don't.
 - That categories come in rounds, in a random order, and that a turn's hint stays the same.
 - `--layout`, `--seed`, the exit codes and the score that's printed on quitting.
 - The form of the lists, and one sample from each. Whether a word belongs in one is a matter of
   judgment.
 
 ## What's checked at run time
-Indexes and arithmetic that aren't proved safe, mostly in the drawing.
+Indexes and arithmetic that aren't proved safe, mostly in the drawing. If one fails, the key that
+was just pressed is undone, and the last row says so.
