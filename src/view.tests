@@ -9,6 +9,9 @@ fn app_with(answers: Str) -> App {
   App.new(Frozen.of([category]), :qwerty, 0)
 }
 
+// Returns the game that `--seed` starts.
+fn seeded(seed: Int) -> App { App.new(Frozen.of(built_in), :qwerty, seed) }
+
 fn render(edit session: ui.Session, edit app: App) -> Text {
   session.render((edit provider) => with ui.View = edit provider { show(edit app) }).text()
 }
@@ -129,6 +132,47 @@ test "giving up takes a second key, and shows an answer" {
   expect press(edit app, "wi\x1b") == before
   _ = press(edit app, "\x1b")
   expect press(edit app, "\r").contains("For a fruit, you could have said KIWI.")
+}
+
+// Presses Esc, and waits for the question.
+fn ask(edit app: App) {
+  expect press(edit app, "\x1b").contains("Give up this game?")
+}
+
+test "a word that's typed after a stray Esc is played" {
+  var app = seeded(3)
+  expect press(edit app, "").contains("Name a tree, a flower or an herb")
+  ask(edit app)
+  expect not press(edit app, "O").contains("Give up this game?") and app.draft == "o"
+  screen = press(edit app, "AK\r")
+  expect screen.contains("OAK made it across.") and screen.contains("Score 1")
+  expect shown_heat(screen, 'o') == 24 and shown_heat(screen, 'a') == 20
+  expect shown_heat(screen, 'k') == 24
+}
+
+test "Backspace and an arrow answer no, and a paste doesn't answer" {
+  var app = seeded(3)
+  _ = press(edit app, "OAKS")
+  ask(edit app)
+  expect press(edit app, "\x7f").lines().any(line => line.trim() == "OAK")
+  ask(edit app)
+  expect press(edit app, "\x1b[A\r").contains("OAK made it across.")
+  ask(edit app)
+  screen = press(edit app, "\x1b[200~x\x1b[201~\r")
+  expect screen.contains("GAME OVER") and screen.contains("Score 1")
+}
+
+test "Tab answers no, and takes the hint" {
+  var app = seeded(3)
+  ask(edit app)
+  screen = press(edit app, "\t\r")
+  expect screen.contains("made it across.") and screen.contains("Score 0")
+  expect app.phase is :playing and app.game.used.size == 1
+}
+
+test "the question says that any other key keeps playing" {
+  last = screen_after("\x1b").lines().last() else panic("the screen is blank")
+  expect last.trim() == "Enter: give up   Any other key: keep playing"
 }
 
 // Keys that are in one call of `press` arrive together, as they do through tmux or a slow link.
