@@ -27,6 +27,13 @@ test "Ctrl-C isn't a success" {
   expect main() == 130
 }
 
+test "Ctrl-C leaves at the give-up question too" {
+  run_as_written()
+  Stdin.after(1s, "\x1b")
+  Stdin.after(2s, "\x03")
+  expect main() == 130 and Stdout.out.contains("Give up this game?")
+}
+
 test "the terminal is put back after SIGTERM" {
   run_as_written()  // If the signal were lost, the program would rightly keep running.
   Signals.after(1s, :term)

@@ -56,7 +56,13 @@ table key_help(phase: Phase) -> Str {
 fn handle(edit app: App, event: Event) -> Bool {
   spec may_follow_esc = event is :key(_, held) and held.has_alt
   spec was_asking = (old app).phase is :asking_to_give_up
-  spec is_in_play = if may_follow_esc { was_asking } else { (old app).phase is :playing }
+  spec is_press = event is :key(_, _) | :unknown(_)
+  spec is_in_play = if was_asking {
+    may_follow_esc or event is not :key(:enter | :escape, _)
+  } else {
+    (old app).phase is :playing and not may_follow_esc
+  }
+
   spec is_turn =
     is_in_play and event is :key(:enter, _) and (old app).game.is_answer((old app).draft)
   spec is_rematch = (old app).phase is :over and event is :key(:char(' '), :plain)
@@ -96,12 +102,16 @@ fn handle(edit app: App, event: Event) -> Bool {
     (app.phase is :over) == app.game.is_exhausted()
   }
 
-  // The question doesn't outlast an Esc that came with the next key.
-  claim if app.phase is :asking_to_give_up {
-    (was_asking and not may_follow_esc) or event is :key(:escape, _)
+  claim if is_giving_up { app.phase is :over }
+
+  // The question is up from the Esc that asks it until the very next key, whatever that is.
+  claim if is_press {
+    (app.phase is :asking_to_give_up)
+      == (event is :key(:escape, _) and (is_in_play or (old app).phase is :playing))
   }
 
-  claim if event is not :key(_, _) { identical(app, old app) }
+  // A paste or a click changes nothing.
+  claim if not is_press { identical(app, old app) }
 
   :key(key, sent_mods) = event else return false
   var mods = sent_mods

@@ -170,6 +170,54 @@ test "Tab answers no, and takes the hint" {
   expect app.phase is :playing and app.game.used.size == 1
 }
 
+// Checks that a key does the same at the question as it does in play.
+fn check_answers_no(keys: Str) {
+  for earlier in ["", "fig", "fog\r"] {
+    var playing = app_with("fig kiwi")
+    _ = press(edit playing, earlier)
+    var asked = copy playing
+    ask(edit asked)
+    expect press(edit asked, keys) == press(edit playing, keys)
+    expect press(edit asked, "\r") == press(edit playing, "\r")
+  }
+}
+
+test "every ASCII key but Enter and Esc answers no, and then does what it does in play" {
+  for byte in 0..128 {
+    if byte is not '\r' | 0x1b { check_answers_no("{Char(u8(byte))}") }
+  }
+}
+
+test "so does any other character, and any special key, even one that the library can't name" {
+  // After the characters come Up, Ctrl-Left, Delete, F1, Shift-Tab and Super-G. The last two are
+  // the keypad's 5, and Esc with a quick O and K.
+  check_answers_no(
+    each(
+      "é",
+      "ß",
+      "🔥",
+      "\x1b[A",
+      "\x1b[1;5D",
+      "\x1b[3~",
+      "\x1bOP",
+      "\x1b[Z",
+      "\x1b[103;9u",
+      "\x1b[E",
+      "\x1bOK",
+    )
+  )
+}
+
+test "a resize, waiting, a click and a change of focus leave the question up" {
+  var app = app_with("banana papaya fig"), session = ui.Session.new((80, 24))
+  session.send_keys("banana\rpapaya\r\x1b")
+  _ = render(edit session, edit app)
+  session.resize((100, 30))
+  session.advance(1m)
+  session.send_keys("\x1b[<0;9;9M\x1b[<0;9;9m\x1b[O\x1b[I")
+  expect render(edit session, edit app).contains("Give up this game?")
+}
+
 test "the question says that any other key keeps playing" {
   last = screen_after("\x1b").lines().last() else panic("the screen is blank")
   expect last.trim() == "Enter: give up   Any other key: keep playing"
@@ -266,6 +314,10 @@ fn Tally.follow(edit self, key: u8, lava: [Letter], new_draft: Str) {
     (:playing, 0x1b) => @phase = :asking_to_give_up
     (:asking_to_give_up, 0x1b) => @phase = :playing
     (:asking_to_give_up, '\r') => (@phase, @draft) = (:over, "")
+    (:asking_to_give_up, _) => {
+      @phase = :playing
+      @follow(key, lava, new_draft)
+    }
     (:over, ' ') => self = Tally { best: max(@best else 0, @score) }
     else => {}
   }
