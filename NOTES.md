@@ -6,10 +6,6 @@
   temperatures appear as soon as the letters make an answer.
 - **May a word be used again in another category?** No. ORANGE is spent as a color once it has been
   a fruit.
-- **Should a letter answer "Give up this game?" with no?** Today only Esc does. So a player who
-  presses Esc by accident, and types a word and Enter without looking, gives up. The same happens if
-  the Esc that answers no is followed at once by a capital O or a [ and one more key, since the
-  terminal library takes those for a special key and the Esc is lost.
 - **Should a window of 18 or 19 rows ask to be enlarged?** Today it shows the whole keyboard, but
   not the line that names the keys, so nothing says how to answer the question or play again. With
   dvorak at 75 by 18, an ellipsis also covers a corner of Z.
@@ -25,6 +21,8 @@
 5. A key that has melted never comes back.
 6. A key never melts unless my word stepped on it or next to it, and a key that I leave alone cools
    unless something hotter is beside it.
+7. While there's an answer, my game ends only if Enter is the very next key after the Esc that
+   asked.
 
 ## Other rules
 - Case, spaces and hyphens don't matter: "Polar bear" is POLARBEAR. Any other character that isn't a
@@ -32,6 +30,8 @@
 - A word has to be spelled as it's listed. If dropping a final S would make it an answer, the refusal
   says so.
 - Ctrl-H erases a letter as Backspace does, and Ctrl-W the whole word as Ctrl-U does.
+- At "Give up this game?", a key with no job, such as an arrow, only takes the question away. A
+  paste, a click, a resize and waiting leave it up.
 - Esc and a quick second key look the same as that key with Alt. At "Give up this game?" they count
   as Esc and then the key. During play, Enter, Tab and letters do nothing with Alt.
 - A refused word stays on the screen to be corrected.

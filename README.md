@@ -18,7 +18,16 @@ and colemak. With the same seed and the same words, you get the same game.
 | Enter | Plays the word, for a point |
 | Backspace, Ctrl-U | Erase a letter, or the whole word |
 | Tab | Types an answer for you, but that turn scores nothing |
-| Esc | Gives up, after asking. On the final screen it quits, and Space plays again |
+| Esc | Asks whether to give up. On the final screen it quits, and Space plays again |
+
+At "Give up this game?", Enter gives up and Esc keeps playing. Any other key keeps playing too, and
+does its usual job.
+
+A terminal sends Esc and quick keys just as it sends one special key, so those keys may be lost.
+Quick means within 50 ms, or up to half a second in tmux. During play, Esc and one quick key look
+like that key with Alt, and a letter, Enter or Tab is lost. On any screen, Esc, a capital O or a [,
+and what follows are read as one key, which acts in their place. Esc O A is the up arrow, and
+Esc O M is the keypad's Enter.
 
 Nothing heats up until a word is accepted, and there's no clock. Each accepted word is a turn:
 
@@ -43,8 +52,9 @@ These hold for any word lists, on all five layouts, whatever keys you press.
   types such a word.
 - Playing a word and finding a hint can't crash, short of running out of memory. Drawing the screen
   afterward isn't covered.
-- The game is over as soon as no category has such a word, and no sooner unless you confirm that you
-  give up. Then it stays as it ended until you play again.
+- The game is over as soon as no category has such a word, and no sooner unless Enter is the very
+  next key after the Esc that asked. Then it stays as it ended until you play again.
+- "Give up this game?" stays up only until the next key. A paste or a click doesn't answer it.
 - The preview's temperatures are the ones that Enter on that word leaves, whether it's accepted or
   not.
 - During a game, a melted key never comes back, and a category comes twice running only if no other
@@ -67,8 +77,8 @@ Those about heat take "touches" to mean whatever src/layout.stet says.
 - The wording of a refusal, and its advice to drop a final S.
 - That the letters, the erasing keys, Esc and Space do their jobs, and that the terminal marks a
   paste as one.
-- That when Esc answers "Give up this game?", a key that follows at once does its usual job.
-  NOTES.md names two keys that don't.
+- That a key which answers "Give up this game?" with no goes on to do its usual job, as does one
+  that follows the answering Esc at once.
 - That categories come in rounds, in a random order, and that a turn's hint stays the same.
 - `--layout`, `--seed`, the exit codes and the score that's printed on quitting.
 - The form of the lists, and one sample from each. Whether a word belongs in one is a matter of

@@ -23,7 +23,8 @@ pub fn show(edit app: App) {
   // Drawing and waiting change nothing.
   claim if handle never called { identical(app, old app) }
 
-  ui.intercept_keys(event => handle(edit app, event))
+  // Not intercept_keys, which isn't given the keys that the library can't name.
+  ui.on_event(event => handle(edit app, event))
   ui.with_size((_, rows) => draw(app, rows))
 }
 
@@ -45,7 +46,7 @@ fn draw(app: App, rows: Size) {
 
 table key_help(phase: Phase) -> Str {
   :playing           => "Enter: play   Ctrl-U: clear   Tab: hint (no point)   Esc: give up"
-  :asking_to_give_up => "Enter: give up   Esc: keep playing"
+  :asking_to_give_up => "Enter: give up   Any other key: keep playing"
   :over              => "Space: play again   Esc: quit"
 }
 
@@ -113,11 +114,14 @@ fn handle(edit app: App, event: Event) -> Bool {
   // A paste or a click changes nothing.
   claim if not is_press { identical(app, old app) }
 
+  // A key that the library can't name, such as the keypad's 5, answers no like any other.
+  if app.phase is :asking_to_give_up and event is :unknown(_) { app.keep_playing() }
+
   :key(key, sent_mods) = event else return false
   var mods = sent_mods
-  if app.phase is :asking_to_give_up and mods.has_alt {
+  if app.phase is :asking_to_give_up and (mods.has_alt or key is not :enter | :escape) {
     app.keep_playing()
-    mods = without_esc(mods)
+    if mods.has_alt { mods = without_esc(mods) }
   }
 
   match (app.phase, key, mods) {

@@ -129,7 +129,7 @@ test "giving up takes a second key, and shows an answer" {
   var app = app_with("fig kiwi")
   before = press(edit app, "fig\rki")
   expect press(edit app, "\x1b").contains("Give up this game?")
-  expect press(edit app, "wi\x1b") == before
+  expect press(edit app, "\x1b") == before
   _ = press(edit app, "\x1b")
   expect press(edit app, "\r").contains("For a fruit, you could have said KIWI.")
 }
