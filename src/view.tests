@@ -53,6 +53,23 @@ test "a character that isn't a letter from A to Z is ignored" {
   expect screen_after("fog\r{char}") == screen_after("fog\r")
 }
 
+test "a word that's spelled with an accent is played, and heats the plain letter's key" {
+  var app = seeded(6)
+  before = press(edit app, "jalapeño")
+  expect before.contains("Name a fruit or a vegetable") and before.contains(" JALAPENO")
+  after = press(edit app, "\r")
+  expect after.contains("Score 1") and shown_heat(after, 'n') == 24 and shown_heat(after, 'a') == 40
+}
+
+test "a capital with an accent counts too, and ß doesn't" {
+  var app = seeded(23)
+  before = press(edit app, "ÉCLAIRß")
+  expect before.contains("Name a dish or a snack")
+  expect before.lines().any(line => line.trim() == "ECLAIR")
+  after = press(edit app, "\r")
+  expect after.contains("Score 1") and shown_heat(after, 'e') == 24
+}
+
 test "Alt, Ctrl and the arrows don't type letters" {
   expect screen_after("fi" + each("\x1bg", "\x07", "\x1b[A", "\x1bOP")) == screen_after("fi")
 }
