@@ -1,5 +1,6 @@
 // A Session runs the view with no terminal.
 import random
+import unicode
 import ./categories { Category, built_in }
 import ./real_keyboards
 
@@ -45,10 +46,10 @@ test "capitals, spaces and corrections are all fine" {
   expect screen_after(keys).contains("PASSIONFRUIT made it across.")
 }
 
-test "a character that isn't a letter from A to Z is ignored" {
+test "a character that doesn't count as a letter from A to Z is ignored" {
   // The ASCII ones are on either side of the letters. The low byte of š is an a, and the last is
   // the Kelvin sign, whose lower case is a k.
-  char = each("@", "[", "`", "\{", "7", "'", "é", "É", "ß", "š", "ж", "🔥", "\u{212a}")
+  char = each("@", "[", "`", "\{", "7", "'", "ß", "š", "ж", "🔥", "\u{212a}")
   expect screen_after("fi{char}g") == screen_after("fig")
   expect screen_after("fog\r{char}") == screen_after("fog\r")
 }
@@ -68,6 +69,60 @@ test "a capital with an accent counts too, and ß doesn't" {
   expect before.lines().any(line => line.trim() == "ECLAIR")
   after = press(edit app, "\r")
   expect after.contains("Score 1") and shown_heat(after, 'e') == 24
+}
+
+// Each plain letter, and the others that count as it, in lower case.
+const accents = [
+  ('a', "àáâãäå"),
+  ('c', "ç"),
+  ('e', "èéêë"),
+  ('i', "ìíîï"),
+  ('n', "ñ"),
+  ('o', "òóôõöø"),
+  ('u', "ùúûü"),
+  ('y', "ýÿ"),
+]
+
+fn both_cases(letters: Str) -> List<Char> { (letters + unicode.upper(letters)).char_list() }
+
+test "every character in Unicode types its plain letter, or else nothing" {
+  var letters = Map<Char, Text>()
+  for letter in layout.alphabet {
+    for char in both_cases("{Char(letter)}") { letters[char] = "{Char(letter)}" }
+  }
+
+  for (plain, accented) in accents {
+    for char in both_cases(accented) { letters[char] = "{plain}" }
+  }
+
+  expect letters.size == 2 * (26 + 28)
+  var app = app_with("fig")
+  for code in 0..=0x10ffff {
+    char = Char.of(u32(code)) else continue
+    app.type_char(char)
+    expect app.draft == (letters.get(char) else "")
+    app.erase_word()
+  }
+}
+
+test "an accented letter does just what its plain letter does, on every screen" {
+  // In play, after a refusal, with A as lava, at the question, and when the game is over.
+  var app = app_with("banana papaya a c e i n o u y")
+  for keys in each([""], ["x\r"], ["banana\rpapaya\r"], ["\x1b"], ["\x1b", "\r"]) {
+    _ = press(edit app, keys)
+  }
+
+  quick_esc = each("", "\x1b")
+  for (plain, accented) in accents {
+    var with_plain = copy app
+    typed = press(edit with_plain, "{quick_esc}{plain}")
+    entered = press(edit with_plain, "\r")
+    for char in both_cases(accented) {
+      var with_accent = copy app
+      expect press(edit with_accent, "{quick_esc}{char}") == typed
+      expect press(edit with_accent, "\r") == entered
+    }
+  }
 }
 
 test "Alt, Ctrl and the arrows don't type letters" {
