@@ -9,8 +9,6 @@
 - **Should a window of 18 or 19 rows ask to be enlarged?** Today it shows the whole keyboard, but
   not the line that names the keys, so nothing says how to answer the question or play again. With
   dvorak at 75 by 18, an ellipsis also covers a corner of Z.
-- **Should é count as E?** Today a letter with an accent is ignored, so "jalapeño" and "crêpe" are
-  refused, and have to be typed as JALAPENO and CREPE.
 
 ## Rules that must always hold
 1. A word that needs a melted key is refused, and a refused word costs me nothing.
@@ -23,10 +21,10 @@
    unless something hotter is beside it.
 7. While there's an answer, my game ends only if Enter is the very next key after the Esc that
    asked.
+8. An accented letter does exactly what its plain letter does.
 
 ## Other rules
-- Case, spaces and hyphens don't matter: "Polar bear" is POLARBEAR. Any other character that isn't a
-  letter from A to Z is ignored too, and so is a paste.
+- Case, spaces and hyphens don't matter: "Polar bear" is POLARBEAR. A paste is ignored.
 - A word has to be spelled as it's listed. If dropping a final S would make it an answer, the refusal
   says so.
 - Ctrl-H erases a letter as Backspace does, and Ctrl-W the whole word as Ctrl-U does.

@@ -20,6 +20,10 @@ and colemak. With the same seed and the same words, you get the same game.
 | Tab | Types an answer for you, but that turn scores nothing |
 | Esc | Asks whether to give up. On the final screen it quits, and Space plays again |
 
+These count as the plain letter, in either case: àáâãäå as A, ç as C, èéêë as E, ìíîï as I, ñ as N,
+òóôõöø as O, ùúûü as U, and ýÿ as Y. Any other character outside A to Z is ignored, even a letter
+such as ß, œ or š, so type the plain letters in its place.
+
 At "Give up this game?", Enter gives up and Esc keeps playing. Any other key keeps playing too, and
 does its usual job.
 
@@ -77,6 +81,8 @@ Those about heat take "touches" to mean whatever src/layout.stet says.
 - The wording of a refusal, and its advice to drop a final S.
 - That the letters, the erasing keys, Esc and Space do their jobs, and that the terminal marks a
   paste as one.
+- Which characters count as which letter, for all of Unicode, and that an accented letter does what
+  its plain one does on every screen.
 - That a key which answers "Give up this game?" with no goes on to do its usual job, as does one
   that follows the answering Esc at once.
 - That categories come in rounds, in a random order, and that a turn's hint stays the same.

@@ -83,16 +83,30 @@ pub fn App.play_again(edit self) {
 
 // Only letters count, so "Polar bear" is typed as polarbear.
 pub fn App.type_char(edit self, char: Char) {
-  claim if char is 'a'..='z' | 'A'..='Z' {
-    @draft.bytes == (old @draft).bytes + [u8(Int(char)).lower_ascii()]
+  claim if without_accent(char) is 'a'..='z' | 'A'..='Z' {
+    @draft.bytes == (old @draft).bytes + [u8(Int(without_accent(char))).lower_ascii()]
   } else {
     identical(self, old self)
   }
 
-  letter = Letter.of(Int(char.lower_ascii())) else return
+  letter = Letter.of(Int(without_accent(char).lower_ascii())) else return
   @draft.push(letter)
   @notice = none
 }
+
+table without_accent(char: Char) -> Char {
+  'à'..='å' or 'À'..='Å'               => 'a'
+  'ç' or 'Ç'                           => 'c'
+  'è'..='ë' or 'È'..='Ë'               => 'e'
+  'ì'..='ï' or 'Ì'..='Ï'               => 'i'
+  'ñ' or 'Ñ'                           => 'n'
+  'ò'..='ö' or 'ø' or 'Ò'..='Ö' or 'Ø' => 'o'
+  'ù'..='ü' or 'Ù'..='Ü'               => 'u'
+  'ý' or 'ÿ' or 'Ý' or 'Ÿ'             => 'y'
+  else                                 => char
+}
+
+claim every char: Char { without_accent(char) == char or char is 'À'..='ÿ' | 'Ÿ' }
 
 pub fn App.erase_letter(edit self) {
   _ = @draft.pop()

@@ -30,8 +30,8 @@ fn main() {
   wait_for(terminal, edit screen, "THE KEYBOARD IS LAVA")
 
   // The emulator marks a paste as one only if the program asked it to, as a real terminal does.
-  terminal.add("q".bytes + screen.encode_event(:paste("pasted\r"), 0, 0) + "ézq".bytes)
-  wait_for(terminal, edit screen, " QZQ")
+  terminal.add("q".bytes + screen.encode_event(:paste("pasted\r"), 0, 0) + "éßzq".bytes)
+  wait_for(terminal, edit screen, " QEZQ")
 
   // A word has no limit on its length, and a hint replaces it.
   terminal.add(("x".repeat(4000) + "end\r").bytes)
