@@ -1,3 +1,5 @@
+import ./app { App }
+
 test "every answer is two or more plain letters, and is listed once in its category" {
   for category in built_in {
     expect Set.of(category.words).size == category.words.size
@@ -38,4 +40,28 @@ test "each call goes with its own list" {
   for (call, word) in samples {
     expect built_in.any(category => category.call == call and category.words.has(word))
   }
+}
+
+// Returns those of these names that are refused when a player types them as a game's first word.
+fn refused(call: Str, names: Str) -> List<Text> {
+  category = built_in.first_where(listed => listed.call == call) else panic("it isn't a category")
+  first = App.new(Frozen.of([copy category]), :qwerty, 0)
+  names.split(',').map(name => "{name.trim()}").filter(name => {
+    var player = copy first
+    for char in name.chars { player.type_char(char) }
+    player.submit()
+    player.game.score != 1
+  })
+}
+
+test "short names and full names are answers of their own" {
+  countries = """
+    UK, US, UAE, Great Britain, Northern Ireland, United States of America, Turkiye, Cote d'Ivoire,
+    Saint Kitts and Nevis, Saint Vincent and the Grenadines, Sao Tome and Principe,
+    Republic of the Congo, Democratic Republic of the Congo
+    """
+
+  expect refused("a country", countries) == []
+  expect refused("something in a home", "TV") == []
+  expect refused("a dish or a snack", "French fries") == []
 }

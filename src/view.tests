@@ -125,6 +125,25 @@ test "an accented letter does just what its plain letter does, on every screen" 
   }
 }
 
+test "UK and Côte d'Ivoire are countries" {
+  var short = seeded(5), accented = seeded(5)
+  first = press(edit short, "")
+  expect first.contains("Name a country") and first.contains(" 227 answers left")
+  screen = press(edit short, "UK\r")
+  expect screen.contains("Score 1") and shown_heat(screen, 'i') == 8
+  expect shown_heat(screen, 'u') == 20 and shown_heat(screen, 'k') == 20
+  expect press(edit accented, "Côte d'Ivoire").contains(" COTEDIVOIRE")
+  expect press(edit accented, "\r").contains("Score 1")
+}
+
+test "the longest country melts E and N, and then é is lava too" {
+  var app = seeded(5)
+  screen = press(edit app, "Saint Vincent and the Grenadines\r")
+  expect screen.contains("Score 1") and lava_keys(app) == "en".bytes
+  expect press(edit app, "é").lines().any(line => line.trim() == "E")
+  expect press(edit app, "\r").contains("E is lava! No heat added.")
+}
+
 test "Alt, Ctrl and the arrows don't type letters" {
   expect screen_after("fi" + each("\x1bg", "\x07", "\x1b[A", "\x1bOP")) == screen_after("fi")
 }
