@@ -87,8 +87,8 @@ Those about heat take "touches" to mean whatever src/layout.stet says.
   that follows the answering Esc at once.
 - That categories come in rounds, in a random order, and that a turn's hint stays the same.
 - `--layout`, `--seed`, the exit codes and the score that's printed on quitting.
-- The form of the lists, and one sample from each. Whether a word belongs in one is a matter of
-  judgment.
+- The form of the lists, one sample from each, and that every member of the United Nations is a
+  country. Whether any other word belongs in a list is a matter of judgment.
 
 ## What's checked at run time
 Indexes and arithmetic that aren't proved safe, mostly in the drawing. If one fails, the key that

@@ -11,5 +11,5 @@ plug poster pot pouf printer quilt rack radiator radio recliner refrigerator rem
 saucepan saucer scale settee shampoo sheet shelf shower shutter sideboard sink skillet soap socket
 sofa spatula speaker sponge spoon stairs stereo stool stove switch table tablecloth tap teacup
 teapot teaspoon telephone television thermostat tissue toaster toilet toothbrush toothpaste towel
-toy trash-can tray trunk tub urn vacuum vanity vase wall wallpaper wardrobe washer washing-machine
-whisk window wok
+toy trash-can tray trunk tub tv urn vacuum vanity vase wall wallpaper wardrobe washer
+washing-machine whisk window wok
