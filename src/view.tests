@@ -18,11 +18,13 @@ fn render(edit session: ui.Session, edit app: App) -> Text {
 }
 
 // Types these keys, and returns the text on the screen.
-fn press(edit app: App, keys: Str) -> Text {
-  var session = ui.Session.new((80, 24))
+fn press(edit app: App, keys: Str, size: (Int, Int) = (80, 24)) -> Text {
+  var session = ui.Session.new(size)
   session.send_keys(keys)
   render(edit session, edit app)
 }
+
+fn last_line(screen: Str) -> Text { (screen.lines().last() else panic("it has no rows")).trim() }
 
 fn screen_after(keys: Str) -> Text {
   var app = app_with("banana papaya pear fig kiwi passionfruit")
@@ -310,8 +312,7 @@ test "a resize, waiting, a click and a change of focus leave the question up" {
 }
 
 test "the question says that any other key keeps playing" {
-  last = screen_after("\x1b").lines().last() else panic("the screen is blank")
-  expect last.trim() == "Enter: give up   Any other key: keep playing"
+  expect last_line(screen_after("\x1b")) == "Enter: give up   Any other key: keep playing"
 }
 
 // Keys that are in one call of `press` arrive together, as they do through tmux or a slow link.
@@ -594,4 +595,20 @@ test "a window shows every key or asks to be enlarged, on every layout" {
       expect is_whole or not screen.contains("▐")
     }
   }
+}
+
+test "a window of 18 or 19 rows shows the whole keyboard, and names the keys" {
+  (chosen, size) = each(
+    (layout.Layout.qwerty, (80, 18)),
+    (layout.Layout.qwerty, (80, 19)),
+    (layout.Layout.dvorak, (75, 18)),
+  )
+
+  var app = App.new(Frozen.of(built_in), chosen, 0)
+  first = press(edit app, "", size)
+  expect first.count("▐  0° ▌") == 26 and first.count("▝▀▀▀▀▀▘") == 26 and not first.contains("…")
+  expect last_line(first) == "Enter: play   Ctrl-U: clear   Tab: hint (no point)   Esc: give up"
+  expect last_line(press(edit app, "\x1b", size)) == "Enter: give up   Any other key: keep playing"
+  expect last_line(press(edit app, "\r", size)) == "Space: play again   Esc: quit"
+  expect press(edit app, "", (80, 17)).contains("Enlarge the window")
 }
