@@ -588,11 +588,10 @@ test "a window shows every key or asks to be enlarged, on every layout" {
     for rows in 1..=24 {
       var session = ui.Session.new((columns, rows))
       screen = render(edit session, edit app)
-
-      // The ellipsis for the lines below may cover the last key's bottom right corner.
-      is_whole = screen.count("▐  0° ▌") == 26 and screen.count("▝▀▀▀▀▀") == 26
+      is_whole = screen.count("▐  0° ▌") == 26 and screen.count("▝▀▀▀▀▀▘") == 26
       expect is_whole != screen.contains("Enlarge the window")
       expect is_whole or not screen.contains("▐")
+      expect not is_whole or last_line(screen).ends_with("Esc: give up")
     }
   }
 }
@@ -611,4 +610,29 @@ test "a window of 18 or 19 rows shows the whole keyboard, and names the keys" {
   expect last_line(press(edit app, "\x1b", size)) == "Enter: give up   Any other key: keep playing"
   expect last_line(press(edit app, "\r", size)) == "Space: play again   Esc: quit"
   expect press(edit app, "", (80, 17)).contains("Enlarge the window")
+}
+
+// Returns a screen's lines, without the blank ones and the list of latest words.
+fn needed_lines(screen: Str) -> List<Text> {
+  lines = screen.lines().filter(line => not line.is_blank() and not line.contains("›"))
+  lines.map(line => "{line}")
+}
+
+test "on every screen, a window that shows the keyboard has all that a tall one has" {
+  category = Category { call: "a fruit", words: ["fig", "kiwi", "pear"] }
+  var app = App.new(Frozen.of([category]), each(layout.Layout.all), 0)
+
+  // These go through both endings, the question, and each kind of line under the word.
+  for keys in ["fig\rkiwi\r", "x", "\r", "\t", "\r", " fig\rkiwi\r\x1b", "\r", " "] {
+    _ = press(edit app, keys)
+    for columns in [75, 80] {
+      tall = needed_lines(press(edit app, "", (columns, 40)))
+      for rows in 16..=22 {
+        screen = press(edit app, "", (columns, rows))
+        expect screen.contains("▐") == (rows >= 18)
+        expect rows < 18 or needed_lines(screen) == tall
+        expect rows < 20 or screen.contains("fig › kiwi") == (app.game.used.size >= 2)
+      }
+    }
+  }
 }
