@@ -6,9 +6,6 @@
   temperatures appear as soon as the letters make an answer.
 - **May a word be used again in another category?** No. ORANGE is spent as a color once it has been
   a fruit.
-- **Should a window of 18 or 19 rows ask to be enlarged?** Today it shows the whole keyboard, but
-  not the line that names the keys, so nothing says how to answer the question or play again. With
-  dvorak at 75 by 18, an ellipsis also covers a corner of Z.
 
 ## Rules that must always hold
 1. A word that needs a melted key is refused, and a refused word costs me nothing.
@@ -22,6 +19,7 @@
 7. While there's an answer, my game ends only if Enter is the very next key after the Esc that
    asked.
 8. An accented letter does exactly what its plain letter does.
+9. A window that shows the keyboard also shows the line that names the keys.
 
 ## Other rules
 - Case, spaces and hyphens don't matter: "Polar bear" is POLARBEAR. A paste is ignored.
@@ -43,3 +41,4 @@
 - Ctrl-C leaves at once, with exit code 130.
 - A window that's too small for the whole keyboard shows a request to enlarge it in its place. With
   six rows or fewer, the request replaces the title and the score.
+- A window of 18 or 19 rows leaves out the list of latest words and the blank row above the keyboard.

@@ -78,6 +78,8 @@ Those about heat take "touches" to mean whatever src/layout.stet says.
 - That the screen shows the state faithfully. Whole games compare the preview's numbers and warnings
   with what follows Enter, and random keys compare the score and the messages with a plain tally.
   Colors aren't checked.
+- That a window which shows the keyboard also shows the text above it and the line that names the
+  keys.
 - The wording of a refusal, and its advice to drop a final S.
 - That the letters, the erasing keys, Esc and Space do their jobs, and that the terminal marks a
   paste as one.

@@ -8,7 +8,7 @@ import ./layout { Letter, alphabet, capital }
 
 const lava_beat = 200ms
 const trail_words = 5
-const prompt_rows = 5
+const prompt_rows = 5  // The last is always blank.
 const enlarge_request = "Enlarge the window to see the keys."
 
 const title_style = Style { color: :numbered(202), bold: true }
@@ -29,17 +29,23 @@ pub fn show(edit app: App) {
 }
 
 fn draw(app: App, rows: Size) {
+  // These heights fit the keyboard and the line of keys only without the trail and the blank row.
+  is_tight = rows is 18 | 19
+
   // If the header and the prompt would fill the window, the floor has no row to ask for more in.
   if rows <= 1 + prompt_rows { ui.label(enlarge_request, style: caution) } else { header(app) }
   ui.spacer()
-  ui.column(height: :fixed(prompt_rows), () => match app.phase {
-    :playing => prompt(app)
-    :asking_to_give_up => centered("Give up this game?", caution)
-    :over => outcome(app)
-  })
+  ui.column(
+    height: :fixed(if is_tight { prompt_rows - 1 } else { prompt_rows }),
+    () => match app.phase {
+      :playing => prompt(app)
+      :asking_to_give_up => centered("Give up this game?", caution)
+      :over => outcome(app)
+    },
+  )
 
   floor_view(app)
-  centered(trail(app.game.used), faint)
+  if not is_tight { centered(trail(app.game.used), faint) }
   ui.spacer()
   centered(key_help(app.phase), faint)
 }
