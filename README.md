@@ -77,7 +77,9 @@ Those about heat take "touches" to mean whatever src/layout.stet says.
 - The exact amounts of heat, and so how soon a key melts, against a plain model on every layout.
 - That the screen shows the state faithfully. Whole games compare the preview's numbers and warnings
   with what follows Enter, and random keys compare the score and the messages with a plain tally.
-  Colors aren't checked.
+- That a key has the color of the heat that the word would leave, and that its letter and number
+  stand out from it by 3 to 1 or more, for every heat. That's in true color. The colors of lava and
+  of the messages, and what a terminal with fewer colors shows, aren't checked.
 - That a window which shows the keyboard also shows the text above it and the line that names the
   keys.
 - The wording of a refusal, and its advice to drop a final S.

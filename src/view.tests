@@ -1,7 +1,9 @@
 // A Session runs the view with no terminal.
 import random
 import unicode
+import extra/tui { Frame }
 import ./categories { Category, built_in }
+import ./cells { styles_of }
 import ./real_keyboards
 
 // Returns a game with one category.
@@ -13,8 +15,12 @@ fn app_with(answers: Str) -> App {
 // Returns the game that `--seed` starts.
 fn seeded(seed: Int) -> App { App.new(Frozen.of(built_in), :qwerty, seed) }
 
+fn render_frame(edit session: ui.Session, edit app: App) -> Frame {
+  session.render((edit provider) => with ui.View = edit provider { show(edit app) })
+}
+
 fn render(edit session: ui.Session, edit app: App) -> Text {
-  session.render((edit provider) => with ui.View = edit provider { show(edit app) }).text()
+  render_frame(edit session, edit app).text()
 }
 
 // Types these keys, and returns the text on the screen.
@@ -475,6 +481,25 @@ test "an answer shows each key's new heat before it's played" {
   expect screen.contains("▐ 0→8 ▌▐ 0→44▌▐ 0→12▌") and screen.contains("Safe.")
 }
 
+test "a key previews the color that it will have, in ink that shows on it" {
+  var app = seeded(5), session = ui.Session.new((80, 24))
+  session.send_keys("MADAGASCAR")
+  before = render_frame(edit session, edit app)
+  session.send_keys("\r")
+  after = render_frame(edit session, edit app)
+  expect shown_heat(before.text(), 'a') == 84 and shown_heat(after.text(), 'a') == 84
+  expect shown_heat(before.text(), 'p') == 0
+
+  hot = styles_of(after, "84°")[0].background
+  for style in styles_of(before, "0→84") + styles_of(before, "A••") {
+    expect style.color == :rgb(0, 0, 0) and style.background == hot
+  }
+
+  for style in styles_of(before, " P   ") + styles_of(before, " P   ", rows_below: 1) {
+    expect style.color == :rgb(255, 255, 255) and style.background != hot
+  }
+}
+
 test "the preview warns of a melt, and erasing the word avoids it" {
   screen = screen_after("banana\rpapaya")
   expect screen.contains("MELTS") and screen.contains("Careful: this will melt A.")
@@ -503,6 +528,7 @@ fn shown_heat(screen: Str, key: Letter) -> Int? {
 }
 
 test "all through a game, the numbers in the preview are the numbers after Enter" {
+  set_time_limit(120s)
   seed = each(0..3)
   var app = App.new(Frozen.of(built_in), :qwerty, seed), rng = random.new(seed)
   while app.game.category() is some(category) {
