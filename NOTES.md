@@ -25,7 +25,8 @@
 - Case, spaces and hyphens don't matter: "Polar bear" is POLARBEAR. A paste is ignored.
 - A word has to be spelled as it's listed. If dropping a final S would make it an answer, the refusal
   says so.
-- Ctrl-H erases a letter as Backspace does, and Ctrl-W the whole word as Ctrl-U does.
+- Ctrl-H erases a letter as Backspace does, and Ctrl-W the whole word as Ctrl-U does. Ctrl with an
+  accented letter isn't a shortcut.
 - At "Give up this game?", a key with no job, such as an arrow, only takes the question away. A
   paste, a click, a resize and waiting leave it up.
 - Esc and a quick second key look the same as that key with Alt. At "Give up this game?" they count
@@ -42,3 +43,5 @@
 - A window that's too small for the whole keyboard shows a request to enlarge it in its place. With
   six rows or fewer, the request replaces the title and the score.
 - A window of 18 or 19 rows leaves out the list of latest words and the blank row above the keyboard.
+- A message that's wider than the window is cut short. Under 76 columns, that can take the end off
+  the advice to drop an S from one of the longest countries.

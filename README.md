@@ -31,7 +31,7 @@ A terminal sends Esc and quick keys just as it sends one special key, so those k
 Quick means within 50 ms, or up to half a second in tmux. During play, Esc and one quick key look
 like that key with Alt, and a letter, Enter or Tab is lost. On any screen, Esc, a capital O or a [,
 and what follows are read as one key, which acts in their place. Esc O A is the up arrow, and
-Esc O M is the keypad's Enter.
+Esc O M is the keypad's Enter, which gives up if the question is showing.
 
 Nothing heats up until a word is accepted, and there's no clock. Each accepted word is a turn:
 

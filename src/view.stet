@@ -31,18 +31,16 @@ pub fn show(edit app: App) {
 fn draw(app: App, rows: Size) {
   // These heights fit the keyboard and the line of keys only without the trail and the blank row.
   is_tight = rows is 18 | 19
+  prompt_height = if is_tight { prompt_rows - 1 } else { prompt_rows }
 
   // If the header and the prompt would fill the window, the floor has no row to ask for more in.
   if rows <= 1 + prompt_rows { ui.label(enlarge_request, style: caution) } else { header(app) }
   ui.spacer()
-  ui.column(
-    height: :fixed(if is_tight { prompt_rows - 1 } else { prompt_rows }),
-    () => match app.phase {
-      :playing => prompt(app)
-      :asking_to_give_up => centered("Give up this game?", caution)
-      :over => outcome(app)
-    },
-  )
+  ui.column(height: :fixed(prompt_height), () => match app.phase {
+    :playing => prompt(app)
+    :asking_to_give_up => centered("Give up this game?", caution)
+    :over => outcome(app)
+  })
 
   floor_view(app)
   if not is_tight { centered(trail(app.game.used), faint) }
