@@ -6,6 +6,9 @@
   temperatures appear as soon as the letters make an answer.
 - **May a word be used again in another category?** No. ORANGE is spent as a color once it has been
   a fruit.
+- **What if cooling a key uncovers a cube that my word already steps on?** With three cubes in hand,
+  the word's message promised no ice, and now Enter would win some. The preview has to say so, so in
+  that one case the message goes on: "Ice cooled A to 0°. Your word now wins +1 ice".
 
 ## Rules that must always hold
 1. A word that needs a melted key is refused, and a refused word costs me nothing.
@@ -14,12 +17,17 @@
 3. The preview shows exactly what my word will do.
 4. A listed answer that I can type is always accepted, but only once.
 5. A key that has melted never comes back.
-6. A key never melts unless my word stepped on it or next to it, and a key that I leave alone cools
-   unless something hotter is beside it.
+6. A key never melts unless my word stepped on it or next to it, and a key that I leave alone for a
+   turn cools unless something hotter is beside it.
 7. While there's an answer, my game ends only if Enter is the very next key after the Esc that
    asked.
 8. An accented letter does exactly what its plain letter does.
 9. A window that shows the keyboard also shows the line that names the keys.
+10. A cube that's on show can be won by an answer of this turn, and I win it exactly when the preview
+    said so.
+11. I hold from none to three cubes, and lose one only for a key that got cooler or a category that
+    was passed.
+12. Spending ice never melts a key, brings one back, or ends my game.
 
 ## Other rules
 - Case, spaces and hyphens don't matter: "Polar bear" is POLARBEAR. A paste is ignored.
@@ -30,11 +38,17 @@
 - At "Give up this game?", a key with no job, such as an arrow, only takes the question away. A
   paste, a click, a resize and waiting leave it up.
 - Esc and a quick second key look the same as that key with Alt. At "Give up this game?" they count
-  as Esc and then the key. During play, Enter, Tab and letters do nothing with Alt.
+  as Esc and then the key. During play, Enter, Tab, `*` and letters do nothing with Alt. At "Use an
+  ice cube?", a key with Alt or Ctrl spends nothing, and only takes the question away.
+- A paste, a click, a resize and waiting leave "Use an ice cube?" up. Canceling it brings back the
+  message that it covered.
+- A cube is placed even while I hold three, by the heat at that moment, and shows once I spend one.
+- Ice is refused for a key that's at 0° now, whatever the preview says that it will reach.
+- The final screen's header still shows the ice that was left over.
 - A refused word stays on the screen to be corrected.
 - A word may melt a key that it uses, even several times over, and still counts.
 - Categories come in rounds, in which each that can be answered comes up once, in a random order.
-  One comes twice running only if no other can be answered.
+  One that's passed has had its turn. One comes twice running only if no other can be answered.
 - Hints are unlimited. A turn's hint is one random answer, however often it's asked for, and that
   turn scores nothing even if another word is played.
 - Temperatures are whole degrees, and never below 0. What spreads and what fades is rounded toward 0.
