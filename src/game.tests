@@ -126,3 +126,34 @@ test "each seed, and each rematch, calls the categories in another order" {
 
   expect orders.size == 15
 }
+
+// Plays a whole game, by a hint and then the last answer in turn. Returns the words, the score and
+// the heat after five turns.
+fn record_of(take game: Game) -> Text {
+  var heats = List<Int>()
+  while game.answers().last() is some(last) {
+    word = if game.used.size % 2 == 0 { game.take_hint() else panic("it has none") } else { last }
+    game.play(word)
+    if game.used.size == 5 {
+      heats = layout.alphabet.map(key => Int(game.keyboard.heat(key)))
+    }
+  }
+
+  "{game.used.join(" ")}\n{game.score}\n{heats}"
+}
+
+// These were recorded before there was any ice.
+test "if no ice is spent, a seed gives the game that it always did" {
+  game = Game.new(Frozen.of(built_in), :qwerty, 4)
+  expect record_of(game) == """
+    teal wrench washer zeppelin sari zoologist roti zucchini fly vanuatu ulna wushu maracas tv lynx
+    7
+    [66, 13, 13, 38, 100, 16, 10, 30, 38, 20, 13, 34, 6, 35, 20, 40, 19, 66, 71, 23, 14, 3, 63, 17, 10, 35]
+    """
+
+  expect record_of(game.rematch()) == """
+    england yellow syrup wrench plasterer zucchini tanktop yoga harmonica wok pug tuktuk birch wrist pump spy lynx fly
+    9
+    [46, 16, 20, 53, 100, 29, 25, 36, 8, 17, 16, 67, 10, 40, 34, 52, 14, 97, 66, 45, 26, 6, 61, 14, 41, 15]
+    """
+}
