@@ -130,6 +130,11 @@ pub fn App.ask_for_hint(edit self) {
   @notice = none
 }
 
+// A game that was given up still has its last turn's cube, which can't be won any more.
+pub fn App.shown_cube(self) -> Letter? {
+  if @phase is :over { none } else { @game.shown_cube() }
+}
+
 // Returns the keyboard as Enter would leave it.
 pub fn App.preview(self) -> Keyboard { @game.preview(@draft) }
 

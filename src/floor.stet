@@ -25,11 +25,18 @@ const lava_levels: [(Str, Color); 5] = [
 
 const runner = "☻"
 const footprint = "•"
+const cube_mark = "*"
 const max_marks = 3
 
 // Shows the word's run across the keyboard, and the preview of what it will leave behind. The
 // lava moves a little with each beat.
-pub fn picture(keyboard: Keyboard, word: Str, preview: Keyboard, beat: Size) -> Frame {
+pub fn picture(
+  keyboard: Keyboard,
+  word: Str,
+  preview: Keyboard,
+  cube: Letter?,
+  beat: Size,
+) -> Frame {
   layout = keyboard.layout
   right = alphabet.map(key => corner(layout, key).0).max() else panic("there are letters")
   var frame = Frame.new((right + key_columns, layout.rows.size * key_rows))
@@ -38,7 +45,7 @@ pub fn picture(keyboard: Keyboard, word: Str, preview: Keyboard, beat: Size) -> 
     tile = if keyboard.is_melted(key) {
       lava(key, marks(word, key), (column, row), beat)
     } else {
-      keycap(key, marks(word, key), keyboard.heat(key), preview.heat(key))
+      keycap(key, marks(word, key), keyboard.heat(key), preview.heat(key), has_cube: cube == key)
     }
 
     frame.put_frame(column, row, tile)
@@ -72,7 +79,7 @@ fn reading(now: Heat, next: Heat) -> Text {
   }
 }
 
-fn keycap(key: Letter, marks_on_key: Str, now: Heat, next: Heat) -> Frame {
+fn keycap(key: Letter, marks_on_key: Str, now: Heat, next: Heat, has_cube: Bool = false) -> Frame {
   var tile = Frame.new((key_columns, key_rows))
   color = glow_color(next)
   for row, edge in ["▗▄▄▄▄▄▖", "▐     ▌", "▐     ▌", "▝▀▀▀▀▀▘"] {
@@ -82,6 +89,7 @@ fn keycap(key: Letter, marks_on_key: Str, now: Heat, next: Heat) -> Frame {
   ink: Color = if next >= bright_heat { :rgb(0, 0, 0) } else { :rgb(255, 255, 255) }
   face = Style { color: ink, background: color }
   tile.put(1, 1, " {capital(key)}{marks_on_key.pad_start(max_marks)}", Style { ..face, bold: true })
+  if has_cube { tile.put(1, 1, cube_mark, Style { ..face, bold: true }) }
   tile.put(1, 2, reading(now, next), if next == melting_point { warning_style } else { face })
   tile
 }

@@ -40,12 +40,13 @@ test "a key has the color of the heat that the word would leave, whatever its he
   }
 }
 
-test "a key's letter, marks and number are readable at every heat, now and next" {
+test "a key's cube, letter, marks and number are readable at every heat, now and next" {
   for next in 0..=melting_point {
     for now in 0..melting_point {
       tile = keycap('a', "••☻", now, next)
       expect styles_of(tile, "A••☻").all(is_readable)
       expect styles_of(tile, reading(now, next)).all(is_readable)
+      expect styles_of(keycap('a', "••☻", now, next, has_cube: true), "*A••☻").all(is_readable)
     }
   }
 }

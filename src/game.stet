@@ -1,6 +1,7 @@
 // The rules of one game: what's asked for, which words are accepted, and when it's over.
 import random
 import ./categories { Category }
+import ./ice { place_cube }
 import ./keyboard { Keyboard, melting_point }
 import ./layout { Layout, Letter }
 
@@ -13,6 +14,8 @@ pub type Game {
   pub readonly has_taken_hint: Bool = false,
   // The position of the category that's asked for, or none once the game is over.
   asked: Size?,
+  // The key that this turn's cube is on, even while it's hidden.
+  cube: Letter?,
   // Those that have been asked for in this round, which ends when all have had a turn.
   round: List<Size>,
   rng: random.Rng,
@@ -24,6 +27,12 @@ pub type Game {
   // The game goes on for as long as any category can be.
   claim if @asked is none {
     every category in @categories { not has_answer(category, @keyboard, @used) }
+  }
+  // One of this turn's answers steps on the cube.
+  claim if @cube is some(key) {
+    @asked is some(at) and any word in @categories[at].words {
+      is_playable(word, @keyboard, @used) and word.bytes.has(key)
+    }
   }
   // The round ends with the category that's asked for.
   claim @asked is none or @round.last() == @asked
@@ -78,7 +87,8 @@ pub fn Game.new(take categories: Frozen<List<Category>>, layout: Layout, seed: I
   keyboard = Keyboard.new(layout)
   var round = List<Size>(), rng = random.new(seed)
   asked = draw_next(answerable(categories, keyboard, []), edit round, edit rng)
-  Game { categories, keyboard, used: [], asked, round, rng }
+  cube = cube_for(categories, asked, keyboard, [])
+  Game { categories, keyboard, used: [], asked, cube, round, rng }
 }
 
 // Returns a fresh game with the same lists and layout.
@@ -92,6 +102,11 @@ pub fn Game.rematch(self) -> Game {
 
 // Returns the category that's asked for, or none if the game is over.
 pub fn Game.category(self) -> read Category? { @categories[try @asked] }
+
+// Returns the key that has a cube on show, if any does.
+pub fn Game.shown_cube(self) -> Letter? {
+  if @has_taken_hint { none } else { @cube }
+}
 
 // Returns why this word would be refused, or none if it would be accepted.
 pub fn Game.refusal(self, word: Str) -> Refusal? {
@@ -152,6 +167,7 @@ pub fn Game.play(edit self, word: Str) {
   if not @has_taken_hint { @score += 1 }
   @has_taken_hint = false
   @asked = draw_next(answerable(@categories, @keyboard, @used), edit @round, edit @rng)
+  @cube = cube_for(@categories, @asked, @keyboard, @used)
 }
 
 // Returns the words that would be accepted now.
@@ -159,7 +175,7 @@ pub fn Game.answers(self) -> List<Text> {
   claim every word: Text { result.has(word) == @is_answer(word) }
 
   category = @category() else return []
-  category.words.filter(word => can_play(word, @keyboard, @used))
+  playable_words(category, @keyboard, @used)
 }
 
 // Returns one of the answers, or none if the game is over. It's any answer and not the coolest, and
@@ -187,6 +203,15 @@ fn can_play(word: Str, keyboard: Keyboard, used: [Text]) -> Bool {
   claim result == is_playable(word, keyboard, used)
 
   keyboard.can_type(word) and not used.has(word)
+}
+
+fn playable_words(category: Category, keyboard: Keyboard, used: [Text]) -> List<Text> {
+  category.words.filter(word => can_play(word, keyboard, used))
+}
+
+// Returns the key that gets the cube when this category is called.
+fn cube_for(categories: [Category], asked: Size?, keyboard: Keyboard, used: [Text]) -> Letter? {
+  place_cube(playable_words(categories[try asked], keyboard, used), keyboard)
 }
 
 // Returns the positions of the categories that still have an answer.

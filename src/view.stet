@@ -161,14 +161,17 @@ fn header(app: App) {
 }
 
 fn floor_view(app: App) {
-  claim before floor.picture(now, word, next, _) {
-    now == app.game.keyboard and word == app.draft and next == app.preview()
+  claim before floor.picture(now, word, next, cube, _) {
+    now == app.game.keyboard
+      and word == app.draft
+      and next == app.preview()
+      and cube == app.shown_cube()
   }
 
   // The timer's only job is to make the view run again.
   if alphabet.any(key => app.game.keyboard.is_melted(key)) { _ = ui.every("lava", lava_beat) }
   beat = Size(ui.elapsed().ms() / lava_beat.ms())
-  picture = floor.picture(app.game.keyboard, app.draft, app.preview(), beat)
+  picture = floor.picture(app.game.keyboard, app.draft, app.preview(), app.shown_cube(), beat)
   ui.canvas(height: :fixed(picture.rows), (edit frame) => {
     if frame.columns >= picture.columns and frame.rows >= picture.rows {
       frame.put_frame((frame.columns - picture.columns) / 2, 0, picture)
@@ -182,11 +185,7 @@ fn floor_view(app: App) {
 fn prompt(app: App) {
   category = app.game.category() else panic("a game that's being played asks for something")
   centered("Name {category.call}", strong)
-  left = "{app.game.answers().size.with_noun("answer", "answers")} left"
-  centered(
-    if app.game.has_taken_hint { "{left}. After a hint, this turn won't score." } else { left },
-    faint,
-  )
+  centered(answers_left(app), faint)
   draft_line(app)
   if app.notice is some(notice) {
     notice_line(app, notice)
@@ -195,6 +194,12 @@ fn prompt(app: App) {
   } else if app.game.used.is_empty() {
     centered("Every letter heats its key. At 100° it melts for good.", faint)
   }
+}
+
+fn answers_left(app: App) -> Text {
+  left = "{app.game.answers().size.with_noun("answer", "answers")} left"
+  if app.game.has_taken_hint { return "{left}. After a hint, this turn won't score." }
+  if app.shown_cube() is some(key) { "{left}. Step on {capital(key)} for ice." } else { left }
 }
 
 fn outcome(app: App) {

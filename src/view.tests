@@ -511,10 +511,12 @@ test "a word that would be refused previews no heat" {
   expect not screen.contains("→") and not screen.contains("MELTS")
 }
 
+fn without_cube(screen: Str) -> Text { screen.replace("▐*", "▐ ") }
+
 // Reads a key's last number off the screen, as a player would. It's none for lava, or for a key
 // that is about to be.
 fn shown_heat(screen: Str, key: Letter) -> Int? {
-  lines = screen.lines()
+  lines = without_cube(screen).lines()
   for row, line in lines {
     (left, some(_)) = line.cut_text("▐ {capital(key)}") else continue
     start = left.char_count() + 1
@@ -583,7 +585,9 @@ test "every layout fits on a screen of 80 by 24" {
 test "every layout is drawn with its keys where a real keyboard has them" {
   chosen = each(layout.Layout.all)
   var app = App.new(Frozen.of(built_in), chosen, 0)
-  rows = press(edit app, "").lines().filter(line => line.contains("▐") and not line.contains("°"))
+  rows = without_cube(press(edit app, ""))
+    .lines()
+    .filter(line => line.contains("▐") and not line.contains("°"))
   expect rows.size == 3
 
   // A key is 7 columns wide, and the lower rows start about a quarter and three quarters of a key
@@ -661,4 +665,43 @@ test "on every screen, a window that shows the keyboard has all that a tall one 
       }
     }
   }
+}
+
+fn has_line(screen: Str, text: Str) -> Bool { screen.lines().any(line => line.trim() == text) }
+
+// Returns the letters of the keys that show a cube.
+fn cubes_on(screen: Str) -> Text {
+  keys = layout.alphabet.filter(key => screen.contains("▐*{capital(key)}"))
+  keys.map(key => "{capital(key)}").join("")
+}
+
+test "a cube shows on one key, and the count says to step on it" {
+  var app = seeded(3)
+  screen = press(edit app, "")
+  expect cubes_on(screen) == "J" and has_line(screen, "182 answers left. Step on J for ice.")
+  expect press(edit app, "jjj").contains("▐*J••☻▌")
+  next = press(edit app, "\x15JASMINE\r")
+  expect next.contains("Name a job") and cubes_on(next) == "V"
+}
+
+test "a turn with no rare letter to spare has no cube" {
+  screen = screen_after("")
+  expect not screen.contains("*") and has_line(screen, "6 answers left")
+}
+
+test "a hint hides the cube for the rest of its turn" {
+  var app = seeded(3)
+  for keys in ["\t", "\x15JASMINE"] {
+    screen = press(edit app, keys)
+    expect not screen.contains("*") and not screen.contains("ice")
+  }
+
+  next = press(edit app, "\r")
+  expect next.contains("Score 0") and next.contains("Name a job") and cubes_on(next) == "V"
+}
+
+test "the cube stays at the give-up question, and isn't on the final screen" {
+  var app = seeded(3)
+  expect cubes_on(press(edit app, "\x1b")) == "J"
+  expect not press(edit app, "\r").contains("*")
 }
