@@ -5,7 +5,7 @@ import ./keyboard { Keyboard }
 import ./layout { Layout, Letter }
 
 // What came of the last Enter. It's shown until the player types again.
-pub type Notice = refused(Refusal) | accepted(word: Text, melted: List<Letter>)
+pub type Notice = refused(Refusal) | accepted(word: Text, melted: List<Letter>, won_cube: Bool)
 
 pub type Phase = playing | asking_to_give_up | over
 
@@ -138,10 +138,14 @@ pub fn App.shown_cube(self) -> Letter? {
 // Returns the keyboard as Enter would leave it.
 pub fn App.preview(self) -> Keyboard { @game.preview(@draft) }
 
+// Returns whether Enter would win a cube.
+pub fn App.wins_cube(self) -> Bool { @game.wins_cube(@draft) }
+
 // A word that's refused stays, so that it can be corrected.
 pub fn App.submit(edit self) {
   proved require @phase is :playing
   claim @game.keyboard == (old self).preview()
+  claim @game.ice == (old @game).ice + (if (old self).wins_cube() { 1 } else { 0 })
   claim @phase == if @game.is_exhausted() { :over } else { :playing }
 
   // An answer is always played, and scores unless there was a hint. Anything else costs nothing.
@@ -163,11 +167,12 @@ pub fn App.submit(edit self) {
   claim never panics
 
   before = @game.keyboard
+  wins_cube = @wins_cube()
   @game.play(@draft) catch refusal {
     if not @draft.is_empty() { @notice = :refused(refusal) }
     return
   }
 
-  @notice = :accepted(replace(edit @draft, ""), @game.keyboard.melted_since(before))
+  @notice = :accepted(replace(edit @draft, ""), @game.keyboard.melted_since(before), wins_cube)
   @phase = phase_of(@game)
 }

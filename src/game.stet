@@ -1,7 +1,7 @@
 // The rules of one game: what's asked for, which words are accepted, and when it's over.
 import random
 import ./categories { Category }
-import ./ice { place_cube }
+import ./ice { Ice, max_ice, place_cube }
 import ./keyboard { Keyboard, melting_point }
 import ./layout { Layout, Letter }
 
@@ -12,6 +12,8 @@ pub type Game {
   // Each word scores a point, unless the player took a hint on its turn.
   pub readonly score: Size = 0,
   pub readonly has_taken_hint: Bool = false,
+  // The cubes that the player holds.
+  pub readonly ice: Ice = 0,
   // The position of the category that's asked for, or none once the game is over.
   asked: Size?,
   // The key that this turn's cube is on, even while it's hidden.
@@ -69,6 +71,7 @@ pub spec fn Game.is_exhausted(self) -> Bool {
 pub spec fn Game.is_fresh(self) -> Bool {
   @used.is_empty()
     and @score == 0
+    and @ice == 0
     and not @has_taken_hint
     and every key: Letter { @keyboard.heat(key) == 0 }
 }
@@ -105,7 +108,12 @@ pub fn Game.category(self) -> read Category? { @categories[try @asked] }
 
 // Returns the key that has a cube on show, if any does.
 pub fn Game.shown_cube(self) -> Letter? {
-  if @has_taken_hint { none } else { @cube }
+  if @has_taken_hint or @ice == max_ice { none } else { @cube }
+}
+
+// Returns whether playing this word would win a cube.
+pub fn Game.wins_cube(self, word: Str) -> Bool {
+  @shown_cube() is some(key) and word.bytes.has(key) and @refusal(word) is none
 }
 
 // Returns why this word would be refused, or none if it would be accepted.
@@ -147,6 +155,7 @@ pub fn Game.play(edit self, word: Str) {
     @score == old @score + (if old @has_taken_hint { 0 } else { 1 }) and not @has_taken_hint
   }
 
+  claim @ice == old @ice + (if (old self).wins_cube(word) { 1 } else { 0 })
   claim identical(@categories, old @categories)
 
   // A category comes twice running only if no other can be answered.
@@ -162,6 +171,7 @@ pub fn Game.play(edit self, word: Str) {
   }
 
   if @refusal(word) is some(refusal) { fail refusal }
+  if @wins_cube(word) { @ice += 1 }
   @keyboard = @keyboard.after(word)
   @used.push(word)
   if not @has_taken_hint { @score += 1 }

@@ -1,6 +1,9 @@
-// Where a turn's ice cube goes.
+// How many ice cubes a player can hold, and where a turn's cube goes.
 import ./keyboard { Keyboard }
 import ./layout { Letter }
+
+pub const max_ice = 3
+pub type Ice = Int where 0 <= it <= max_ice
 
 const rare_keys: [Letter; 8] = ['j', 'k', 'q', 'v', 'w', 'x', 'y', 'z']
 

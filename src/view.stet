@@ -73,10 +73,11 @@ fn handle(edit app: App, event: Event) -> Bool {
   spec is_rematch = (old app).phase is :over and event is :key(:char(' '), :plain)
   spec is_giving_up = was_asking and event is :key(:enter, _) and not may_follow_esc
 
-  // Enter plays and scores an answer, and leaves the heat that was previewed.
+  // Enter plays and scores an answer, and leaves the heat and the ice that were previewed.
   claim if is_turn {
     app.game.used == (old app).game.used + [(old app).draft]
       and app.game.keyboard == (old app).preview()
+      and app.game.ice == (old app).game.ice + (if (old app).wins_cube() { 1 } else { 0 })
       and app.game.score
         == (old app).game.score + (if (old app).game.has_taken_hint { 0 } else { 1 })
   }
@@ -155,6 +156,7 @@ fn header(app: App) {
   ui.row(gap: 3, padding: (1, 0), () => {
     ui.label("THE KEYBOARD IS LAVA", style: title_style)
     ui.spacer()
+    ui.label("Ice {app.game.ice}", style: strong)
     if app.earlier_best is not none { ui.label("Best {app.best()}", style: faint) }
     ui.label("Score {app.game.score}", style: strong)
   })
@@ -236,8 +238,10 @@ fn draft_line(app: App) {
 fn notice_line(app: App, notice: Notice) {
   match notice {
     :refused(refusal) => centered("{reason(app, refusal)} No heat added.", bad)
-    :accepted(word, []) => centered("{word.upper_ascii()} made it across.", good)
-    :accepted(word, melted) => centered("{word.upper_ascii()} melted {key_names(melted)}!", bad)
+    :accepted(word, [], won) => centered("{word.upper_ascii()} made it across.{prize(won)}", good)
+    :accepted(word, melted, won) => {
+      centered("{word.upper_ascii()} melted {key_names(melted)}!{prize(won)}", bad)
+    }
   }
 }
 
@@ -247,10 +251,15 @@ fn forecast_line(app: App) {
     some(:not_listed) => centered("Not an answer yet…", faint)
     some(refusal) => centered(reason(app, refusal), bad)
     none => match app.preview().melted_since(app.game.keyboard) {
-      [] => centered("Safe. Press Enter to run.", good)
-      keys => centered("Careful: this will melt {key_names(keys)}.", caution)
+      [] => centered("Safe. Press Enter to run.{prize(app.wins_cube())}", good)
+      keys =>
+        centered("Careful: this will melt {key_names(keys)}.{prize(app.wins_cube())}", caution)
     }
   }
+}
+
+fn prize(wins_cube: Bool) -> Str {
+  if wins_cube { " +1 ice" } else { "" }
 }
 
 fn reason(app: App, refusal: Refusal) -> Text {

@@ -697,6 +697,7 @@ test "a hint hides the cube for the rest of its turn" {
   }
 
   next = press(edit app, "\r")
+  expect has_line(next, "JASMINE made it across.") and next.contains("Ice 0")
   expect next.contains("Score 0") and next.contains("Name a job") and cubes_on(next) == "V"
 }
 
@@ -704,4 +705,50 @@ test "the cube stays at the give-up question, and isn't on the final screen" {
   var app = seeded(3)
   expect cubes_on(press(edit app, "\x1b")) == "J"
   expect not press(edit app, "\r").contains("*")
+}
+
+test "a word wins the cube only if it steps on it, and says so before and after" {
+  var missed = seeded(3), won = seeded(3)
+  expect press(edit missed, "").contains("Ice 0   Score 0")
+  expect has_line(press(edit missed, "OAK"), "Safe. Press Enter to run.")
+  expect press(edit missed, "\r").contains("Ice 0   Score 1")
+  expect has_line(press(edit won, "JASMINE"), "Safe. Press Enter to run. +1 ice")
+  screen = press(edit won, "\r")
+  expect has_line(screen, "JASMINE made it across. +1 ice") and screen.contains("Ice 1   Score 1")
+}
+
+test "a refused word wins nothing, though it steps on the cube" {
+  var app = seeded(3)
+  for keys in ["JASMINES", "\r"] {
+    screen = press(edit app, keys)
+    expect not screen.contains("+1 ice") and screen.contains("Ice 0") and cubes_on(screen) == "J"
+  }
+}
+
+test "a word wins the cube even if it melts the key, and ends the game" {
+  var app = app_with("zzzzz zoo fez")
+  expect has_line(press(edit app, "zzzzz"), "Careful: this will melt Z. +1 ice")
+  screen = press(edit app, "\r")
+  expect has_line(screen, "ZZZZZ melted Z! +1 ice") and screen.contains("GAME OVER")
+  expect screen.contains("Ice 1   Score 1") and screen.contains("lasted 1 word and scored 1.")
+  expect press(edit app, " ").contains("Ice 0   Best 1   Score 0")
+}
+
+// Returns `--seed 4` once it has won three cubes.
+fn with_three_cubes() -> App {
+  var app = seeded(4)
+  for (cube, word) in [("Q", "AQUA"), ("X", "AX"), ("V", "TV")] {
+    expect cubes_on(press(edit app, word)) == cube
+    _ = press(edit app, "\r")
+  }
+
+  app
+}
+
+test "with three cubes in hand, none is on show and none is won" {
+  var app = with_three_cubes()
+  screen = press(edit app, "KAYAK")
+  expect screen.contains("Name a vehicle") and screen.contains("Ice 3") and cubes_on(screen) == ""
+  expect not screen.contains("for ice") and not screen.contains("+1 ice")
+  expect press(edit app, "\r").contains("Ice 3   Score 4")
 }
