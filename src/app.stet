@@ -1,13 +1,18 @@
 // The state of the interface, and what the player can do to it.
 import ./categories { Category }
-import ./game { Game, Refusal }
+import ./game { Game, IceRefusal, Refusal }
 import ./keyboard { Keyboard }
 import ./layout { Layout, Letter }
 
-// What came of the last Enter. It's shown until the player types again.
-pub type Notice = refused(Refusal) | accepted(word: Text, melted: List<Letter>, won_cube: Bool)
+// What came of the last Enter, or of trying to use ice. It's shown until the player types again.
+pub type Notice =
+  | refused(Refusal)
+  | accepted(word: Text, melted: List<Letter>, won_cube: Bool)
+  | no_ice
+  | ice_refused(IceRefusal)
+  | cooled(Letter)
 
-pub type Phase = playing | asking_to_give_up | over
+pub type Phase = playing | asking_to_give_up | asking_to_use_ice | over
 
 pub type App {
   pub readonly game: Game,
@@ -19,6 +24,8 @@ pub type App {
 }
   // Until the game is over, it asks for something that can be answered.
   claim if @phase is not :over { @game.asks_what_can_be_answered() }
+  // It offers to use a cube only if there is one.
+  claim if @phase is :asking_to_use_ice { @game.ice > 0 }
   // Unless the player gives up, it doesn't end while any category has an answer.
   claim every method except [give_up] {
     if (old @phase) is not :over and @phase is :over { @game.is_exhausted() }
@@ -27,8 +34,9 @@ pub type App {
   claim every method except [play_again] {
     if (old @phase) is :over { @phase is :over and identical(@game, old @game) }
   }
-  // Only Enter and a new game can change the heat, the used words, the category or the score.
-  claim every method except [submit, play_again] { @game.is_same_turn(old @game) }
+  // Only Enter, spending ice and a new game can change the heat, the ice, the used words, the
+  // category or the score.
+  claim every method except [submit, cool, play_again] { @game.is_same_turn(old @game) }
   // Only a hint forfeits a turn's point, and only playing the turn lifts that.
   claim every method except [ask_for_hint, submit, play_again] {
     @game.has_taken_hint == (old @game).has_taken_hint
@@ -58,7 +66,7 @@ pub fn App.ask_to_give_up(edit self) {
 }
 
 pub fn App.keep_playing(edit self) {
-  proved require @phase is :asking_to_give_up
+  proved require @phase is :asking_to_give_up | :asking_to_use_ice
   claim @phase is :playing and @draft == old @draft
 
   @phase = phase_of(@game)
@@ -89,10 +97,13 @@ pub fn App.type_char(edit self, char: Char) {
     identical(self, old self)
   }
 
-  letter = Letter.of(Int(without_accent(char).lower_ascii())) else return
+  letter = letter_of(char) else return
   @draft.push(letter)
   @notice = none
 }
+
+// Returns the letter that a character counts as, if any.
+pub fn letter_of(char: Char) -> Letter? { Letter.of(Int(without_accent(char).lower_ascii())) }
 
 table without_accent(char: Char) -> Char {
   'à'..='å' or 'À'..='Å'               => 'a'
@@ -175,4 +186,32 @@ pub fn App.submit(edit self) {
 
   @notice = :accepted(replace(edit @draft, ""), @game.keyboard.melted_since(before), wins_cube)
   @phase = phase_of(@game)
+}
+
+pub fn App.ask_to_use_ice(edit self) {
+  proved require @phase is :playing
+  claim @phase == if @game.ice > 0 { :asking_to_use_ice } else { :playing }
+  claim @draft == old @draft
+
+  if @game.ice > 0 { @phase = :asking_to_use_ice } else { @notice = :no_ice }
+}
+
+pub fn App.cool(edit self, key: Letter) {
+  proved require @phase is :asking_to_use_ice
+  claim @phase is :playing and @draft == old @draft
+  claim if (old @game).can_cool(key) {
+    @game.has_cooled(key, old @game)
+  } else {
+    identical(@game, old @game)
+  }
+
+  claim never panics
+
+  @phase = :playing
+  @game.cool(key) catch refusal {
+    @notice = :ice_refused(refusal)
+    return
+  }
+
+  @notice = :cooled(key)
 }

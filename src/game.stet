@@ -41,8 +41,9 @@ pub type Game {
   // No word counts twice.
   claim every word in @used { @used.count(other => other == word) == 1 }
   claim @score <= @used.size
-  // Nothing but a word that's played heats a key, spends a word, scores or calls another category.
-  claim every method except [play] { @is_same_turn(old self) }
+  // Nothing but a word that's played, or ice that's spent, changes the heat, the ice, the used
+  // words, the score or the category.
+  claim every method except [play, cool] { @is_same_turn(old self) }
 
 spec fn is_playable(word: Str, keyboard: Keyboard, used: [Text]) -> Bool {
   not used.has(word) and every byte in word.bytes {
@@ -81,7 +82,20 @@ pub spec fn Game.is_same_turn(self, other: Game) -> Bool {
   identical(self, Game { ..other, has_taken_hint: @has_taken_hint })
 }
 
+// Whether a cube would cool this key.
+pub spec fn Game.can_cool(self, key: Letter) -> Bool { 0 < @keyboard.heat(key) < 100 }
+
+// Whether this is the earlier game with one cube spent on this key, and no other change.
+pub spec fn Game.has_cooled(self, key: Letter, earlier: Game) -> Bool {
+  not earlier.keyboard.is_melted(key)
+    and @keyboard == earlier.keyboard.cooled(key)
+    and @ice == earlier.ice - 1
+    and identical(self, Game { ..earlier, keyboard: @keyboard, ice: @ice })
+}
+
 pub type Refusal = game_over | melted(Letter) | already_used | not_listed
+
+pub type IceRefusal = melted(Letter) | cold(Letter)
 
 pub fn Game.new(take categories: Frozen<List<Category>>, layout: Layout, seed: Int) -> Game {
   claim result.is_fresh() and result.keyboard.layout == layout
@@ -178,6 +192,18 @@ pub fn Game.play(edit self, word: Str) {
   @has_taken_hint = false
   @asked = draw_next(answerable(@categories, @keyboard, @used), edit @round, edit @rng)
   @cube = cube_for(@categories, @asked, @keyboard, @used)
+}
+
+// Spends a cube on a key, or fails with an IceRefusal.
+pub fn Game.cool(edit self, key: Letter) {
+  proved require @ice > 0
+  claim succeeds == (old self).can_cool(key)
+  claim if succeeds { @has_cooled(key, old self) } else { identical(self, old self) }
+
+  if @keyboard.is_melted(key) { fail IceRefusal.melted(key) }
+  if @keyboard.heat(key) == 0 { fail IceRefusal.cold(key) }
+  @keyboard = @keyboard.cooled(key)
+  @ice -= 1
 }
 
 // Returns the words that would be accepted now.

@@ -13,6 +13,9 @@ const spread_parts = 32
 // Then each key loses one part in this many of its heat, and one degree more.
 const fade_parts = 12
 
+// An ice cube takes this much heat out of a key.
+const ice_chill = 50
+
 // A key that reaches the melting point is lava, and stays there.
 pub type Heat = Int where 0 <= it <= melting_point
 
@@ -86,6 +89,24 @@ pub fn Keyboard.after(self, word: Str) -> Keyboard {
   var heats: [Heat; 26] = [0; 26]
   for at, key in alphabet { heats[at] = @heat_after(word, key) }
   Keyboard { layout: @layout, heats }
+}
+
+// Returns the keyboard with an ice cube spent on this key. No time passes.
+pub fn Keyboard.cooled(self, key: Letter) -> Keyboard {
+  proved require not @is_melted(key)
+  claim result.layout == @layout
+  claim every other: Letter {
+    result.heat(other) == if other == key { max(@heat(key) - 50, 0) } else { @heat(other) }
+  }
+
+  var heats = @heats
+  heats[key - 'a'] = max(@heat(key) - ice_chill, 0)
+  Keyboard { layout: @layout, heats }
+}
+
+// Whether the same keys have melted on both.
+pub spec fn Keyboard.has_same_lava(self, other: Keyboard) -> Bool {
+  every key: Letter { (@heat(key) == 100) == (other.heat(key) == 100) }
 }
 
 spec fn stays_clear(layout: Layout, word: Str, key: Letter) -> Bool {

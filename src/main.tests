@@ -34,6 +34,14 @@ test "Ctrl-C leaves at the give-up question too" {
   expect main() == 130 and Stdout.out.contains("Give up this game?")
 }
 
+test "Ctrl-C leaves at the ice question too" {
+  run_as_written()
+  Env.arguments = ["--seed", "3"]
+  Stdin.after(1s, "jasmine\r*")
+  Stdin.after(2s, "\x03")
+  expect main() == 130 and Stdout.out.contains("Use an ice cube?")
+}
+
 test "the terminal is put back after SIGTERM" {
   run_as_written()  // If the signal were lost, the program would rightly keep running.
   Signals.after(1s, :term)

@@ -1,9 +1,10 @@
 // What the screen shows, and what each key does.
 import extra/term_ui as ui
 import extra/tui { Event, Mods, Style }
-import ./app { App, Notice, Phase }
+import ./app { App, Notice, Phase, letter_of }
 import ./floor
-import ./game { Refusal }
+import ./game { IceRefusal, Refusal }
+import ./ice { max_ice }
 import ./layout { Letter, alphabet, capital }
 
 const lava_beat = 200ms
@@ -37,7 +38,7 @@ fn draw(app: App, rows: Size) {
   if rows <= 1 + prompt_rows { ui.label(enlarge_request, style: caution) } else { header(app) }
   ui.spacer()
   ui.column(height: :fixed(prompt_height), () => match app.phase {
-    :playing => prompt(app)
+    :playing | :asking_to_use_ice => prompt(app)
     :asking_to_give_up => centered("Give up this game?", caution)
     :over => outcome(app)
   })
@@ -45,13 +46,15 @@ fn draw(app: App, rows: Size) {
   floor_view(app)
   if not is_tight { centered(trail(app.game.used), faint) }
   ui.spacer()
-  centered(key_help(app.phase), faint)
+  centered(key_help(app.phase, app.game.ice > 0), faint)
 }
 
-table key_help(phase: Phase) -> Str {
-  :playing           => "Enter: play   Ctrl-U: clear   Tab: hint (no point)   Esc: give up"
-  :asking_to_give_up => "Enter: give up   Any other key: keep playing"
-  :over              => "Space: play again   Esc: quit"
+table key_help(phase: Phase, has_ice: Bool) -> Str {
+  :playing           | false => "Enter: play   Ctrl-U: clear   Tab: hint (no point)   Esc: give up"
+  :playing           | true  => "Enter: play   *: use ice   Tab: hint (no point)   Esc: give up"
+  :asking_to_give_up | _     => "Enter: give up   Any other key: keep playing"
+  :asking_to_use_ice | _     => "Letter: cool that key   Any other key: cancel"
+  :over              | _     => "Space: play again   Esc: quit"
 }
 
 // Returns whether the event was taken.
@@ -72,6 +75,9 @@ fn handle(edit app: App, event: Event) -> Bool {
     is_in_play and event is :key(:enter, _) and (old app).game.is_answer((old app).draft)
   spec is_rematch = (old app).phase is :over and event is :key(:char(' '), :plain)
   spec is_giving_up = was_asking and event is :key(:enter, _) and not may_follow_esc
+  spec was_offering_ice = (old app).phase is :asking_to_use_ice
+  spec letter = if event is :key(:char(typed), :plain) { letter_of(typed) } else { none }
+  spec is_cooling = was_offering_ice and letter is some(chosen) and (old app).game.can_cool(chosen)
 
   // Enter plays and scores an answer, and leaves the heat and the ice that were previewed.
   claim if is_turn {
@@ -82,8 +88,13 @@ fn handle(edit app: App, event: Event) -> Bool {
         == (old app).game.score + (if (old app).game.has_taken_hint { 0 } else { 1 })
   }
 
-  // No other key changes the heat, the used words, the category or the score.
-  claim if not is_turn and not is_rematch { app.game.is_same_turn((old app).game) }
+  // At "Use an ice cube?", a letter cools its key for one cube, unless that's melted or cold.
+  claim if is_cooling and letter is some(chosen) { app.game.has_cooled(chosen, (old app).game) }
+
+  // No other key changes the heat, the ice, the used words, the category or the score.
+  claim if not is_turn and not is_cooling and not is_rematch {
+    app.game.is_same_turn((old app).game)
+  }
 
   // Space starts a cold game, and no key loses the best score or invents one.
   claim if is_rematch { app.game.is_fresh() }
@@ -119,6 +130,8 @@ fn handle(edit app: App, event: Event) -> Bool {
   // A paste or a click changes nothing.
   claim if not is_press { identical(app, old app) }
 
+  if app.phase is :asking_to_use_ice { return answer_ice_question(edit app, event) }
+
   // A key that the library can't name, such as the keypad's 5, answers no like any other.
   if app.phase is :asking_to_give_up and event is :unknown(_) { app.keep_playing() }
 
@@ -130,6 +143,7 @@ fn handle(edit app: App, event: Event) -> Bool {
   }
 
   match (app.phase, key, mods) {
+    (:playing, :char('*'), :plain) => app.ask_to_use_ice()
     (:playing, :char(char), :plain) => app.type_char(char)
     (:playing, :backspace, _) | (:playing, :char('h'), :ctrl) => app.erase_letter()
     (:playing, :char('u' | 'w'), :ctrl) => app.erase_word()
@@ -145,6 +159,19 @@ fn handle(edit app: App, event: Event) -> Bool {
   }
 
   true
+}
+
+// Returns whether the event was taken. A key that cancels isn't, so that Ctrl-C still leaves.
+fn answer_ice_question(edit app: App, event: Event) -> Bool {
+  proved require app.phase is :asking_to_use_ice
+
+  if event is :key(:char(char), :plain) and letter_of(char) is some(key) {
+    app.cool(key)
+    return true
+  }
+
+  if event is :key(_, _) | :unknown(_) { app.keep_playing() }
+  false
 }
 
 // Of the modifiers that a key had before Esc was joined to it, only Ctrl matters here.
@@ -189,7 +216,9 @@ fn prompt(app: App) {
   centered("Name {category.call}", strong)
   centered(answers_left(app), faint)
   draft_line(app)
-  if app.notice is some(notice) {
+  if app.phase is :asking_to_use_ice {
+    centered("Use an ice cube?", caution)
+  } else if app.notice is some(notice) {
     notice_line(app, notice)
   } else if not app.draft.is_empty() {
     forecast_line(app)
@@ -242,7 +271,17 @@ fn notice_line(app: App, notice: Notice) {
     :accepted(word, melted, won) => {
       centered("{word.upper_ascii()} melted {key_names(melted)}!{prize(won)}", bad)
     }
+    :no_ice => centered("You have no ice.", bad)
+    :ice_refused(refusal) => centered("{ice_reason(refusal)} No ice used.", bad)
+    :cooled(key) => centered(cooling_report(app, key), good)
   }
+}
+
+// Spending one of a full hand uncovers the turn's cube, which the draft's forecast didn't promise.
+fn cooling_report(app: App, key: Letter) -> Text {
+  report = "Ice cooled {capital(key)} to {app.game.keyboard.heat(key)}°."
+  was_full = app.game.ice == max_ice - 1
+  if was_full and app.wins_cube() { "{report} Your word now wins{prize(true)}" } else { report }
 }
 
 // Says what Enter would do with the draft.
@@ -274,6 +313,13 @@ fn reason(app: App, refusal: Refusal) -> Text {
     "{why} Try just {one.upper_ascii()}."
   } else {
     why
+  }
+}
+
+fn ice_reason(refusal: IceRefusal) -> Text {
+  match refusal {
+    :melted(key) => "{capital(key)} is lava!"
+    :cold(key) => "{capital(key)} is already cold."
   }
 }
 

@@ -752,3 +752,128 @@ test "with three cubes in hand, none is on show and none is won" {
   expect not screen.contains("for ice") and not screen.contains("+1 ice")
   expect press(edit app, "\r").contains("Ice 3   Score 4")
 }
+
+// Returns `--seed 3` once it has won a cube. A job is called, with a cube on V.
+fn with_one_cube() -> App {
+  var app = seeded(3)
+  _ = press(edit app, "JASMINE\r")
+  app
+}
+
+test "with no cube, * only says so" {
+  var app = seeded(3)
+  before = press(edit app, "OAK")
+  expect last_line(before) == "Enter: play   Ctrl-U: clear   Tab: hint (no point)   Esc: give up"
+  screen = press(edit app, "*")
+  expect has_line(screen, "You have no ice.")
+  expect needed_lines(screen).filter(line => not line.contains("You have no ice."))
+    == needed_lines(before).filter(line => not line.contains("Safe."))
+}
+
+test "ice is refused for a cold key, and cools a warm one without taking a turn" {
+  var app = with_one_cube()
+  refused = press(edit app, "*P")
+  expect has_line(refused, "P is already cold. No ice used.") and refused.contains("Ice 1")
+  screen = press(edit app, "*Z")
+  expect has_line(screen, "Ice cooled Z to 0°.") and screen.contains("Ice 0") and app.draft == ""
+  expect shown_heat(screen, 'a') == 24 and shown_heat(screen, 's') == 28
+  expect screen.contains("Name a job") and cubes_on(screen) == "V"
+}
+
+test "ice rescues a key that the word would melt" {
+  var app = with_three_cubes()
+  expect shown_heat(press(edit app, ""), 'a') == 48
+  expect press(edit app, "CATAMARAN").contains("MELTS") and app.preview().is_melted('a')
+  cooled = press(edit app, "*A")
+  expect has_line(cooled, "CATAMARAN") and has_line(cooled, "Ice cooled A to 0°.")
+  expect cooled.contains(" 0→81") and shown_heat(cooled, 'a') == 81
+  expect cooled.contains("Ice 2") and cubes_on(cooled) == "K"
+  screen = press(edit app, "\r")
+  expect shown_heat(screen, 'a') == 81 and screen.contains("Ice 2   Score 4")
+}
+
+test "if cooling uncovers a cube that the word steps on, the message says that it will win it" {
+  var app = with_three_cubes(), other = with_one_cube()
+  expect has_line(press(edit app, "KAYAK*A"), "Ice cooled A to 0°. Your word now wins +1 ice")
+  expect has_line(press(edit app, "\r"), "KAYAK made it across. +1 ice")
+
+  // This word's forecast has said so already.
+  expect has_line(press(edit other, "VET*A"), "Ice cooled A to 0°.")
+}
+
+test "ice is refused for lava, and takes 50° off a hot key" {
+  var app = seeded(5)
+  job = press(edit app, "Saint Vincent and the Grenadines\r")
+  expect job.contains("Name a job") and has_line(job, "53 answers left. Step on K for ice.")
+  _ = press(edit app, "COOK\r")
+  refused = press(edit app, "*é")
+  expect has_line(refused, "E is lava! No ice used.") and refused.contains("Ice 1")
+  expect shown_heat(refused, 'd') == 67 and lava_keys(app) == "en".bytes
+  screen = press(edit app, "*D")
+  expect has_line(screen, "Ice cooled D to 17°.") and shown_heat(screen, 'd') == 17
+}
+
+test "several cubes can be spent in a turn, and a hint stays taken and stays the same" {
+  var app = with_three_cubes()
+  _ = press(edit app, "\t")
+  hint = app.draft
+  screen = press(edit app, "*A*Q*T\x15\t")
+  expect screen.contains("Ice 0") and cubes_on(screen) == "" and app.draft == hint
+  expect press(edit app, "\r").contains("Ice 0   Score 3")
+}
+
+test "Enter, Esc and an arrow only cancel the ice question, and a paste doesn't" {
+  var app = with_one_cube()
+  before = press(edit app, "VET")
+  expect press(edit app, "*\r") == before and press(edit app, "*\x1b") == before
+  ask(edit app)
+  expect press(edit app, "*").contains("Use an ice cube?")
+  expect press(edit app, "\x1b[200~a\x1b[201~").contains("Use an ice cube?")
+  expect press(edit app, "\x1b[A") == before
+  expect press(edit app, "\r").contains("Ice 2   Score 2")
+}
+
+test "any key that doesn't spend ice only takes the question away, even with Alt" {
+  var app = with_one_cube()
+  before = press(edit app, each("", "VET", "VETS\r"))
+  var others: List<Text> = ["ß", "🔥", "\x1b[3~", "\x1b[Z", "\x1b[E", "\x1b[97;9u"]
+  for quick in ["a", "é", " ", "*", "\r", "\t", "\x7f"] { others.push("\x1b{quick}") }
+  for byte in 0..128 {
+    if not u8(byte).is_letter() and byte != ' ' { others.push("{Char(u8(byte))}") }
+  }
+
+  for keys in others { expect press(edit app, "*{keys}") == before }
+
+  // Two Escs are always read as two keys, so the second asks about giving up.
+  expect press(edit app, "*\x1b\x1b").contains("Give up this game?")
+}
+
+test "a resize, waiting, a click and a change of focus leave the ice question up" {
+  var app = with_one_cube(), session = ui.Session.new((80, 24))
+  session.send_keys("*")
+  _ = render(edit session, edit app)
+  session.resize((100, 30))
+  session.advance(1m)
+  session.send_keys("\x1b[<0;9;9M\x1b[<0;9;9m\x1b[O\x1b[I")
+  expect render(edit session, edit app).contains("Use an ice cube?")
+}
+
+test "an accented letter cools its plain letter's key" {
+  app = with_one_cube()
+  for (plain, accented) in accents {
+    var with_plain = copy app
+    expected = press(edit with_plain, "*{plain}")
+    for char in both_cases(accented) {
+      var with_accent = copy app
+      expect press(edit with_accent, "*{char}") == expected
+    }
+  }
+}
+
+test "on the final screen, * does nothing" {
+  var app = with_one_cube()
+  ask(edit app)
+  over = press(edit app, "\r")
+  expect over.contains("Ice 1   Score 1") and press(edit app, "*") == over
+  expect press(edit app, "A") == over
+}
