@@ -11,6 +11,7 @@ pub type Notice =
   | no_ice
   | ice_refused(IceRefusal)
   | cooled(Letter)
+  | passed
 
 pub type Phase = playing | asking_to_give_up | asking_to_use_ice | over
 
@@ -36,9 +37,9 @@ pub type App {
   }
   // Only Enter, spending ice and a new game can change the heat, the ice, the used words, the
   // category or the score.
-  claim every method except [submit, cool, play_again] { @game.is_same_turn(old @game) }
-  // Only a hint forfeits a turn's point, and only playing the turn lifts that.
-  claim every method except [ask_for_hint, submit, play_again] {
+  claim every method except [submit, cool, pass, play_again] { @game.is_same_turn(old @game) }
+  // Only a hint forfeits a turn's point, and only playing or passing the turn lifts that.
+  claim every method except [ask_for_hint, submit, pass, play_again] {
     @game.has_taken_hint == (old @game).has_taken_hint
   }
   // The best score never drops, and rises only to a score that was reached.
@@ -214,4 +215,25 @@ pub fn App.cool(edit self, key: Letter) {
   }
 
   @notice = :cooled(key)
+}
+
+pub fn App.pass(edit self) {
+  proved require @phase is :asking_to_use_ice
+  claim @phase is :playing
+  claim if (old @game).can_pass() {
+    @game.has_passed(old @game) and @draft.is_empty()
+  } else {
+    identical(@game, old @game) and @draft == old @draft
+  }
+
+  claim never panics
+
+  @phase = :playing
+  @game.pass() catch refusal {
+    @notice = :ice_refused(refusal)
+    return
+  }
+
+  @draft.clear()
+  @notice = :passed
 }

@@ -43,7 +43,7 @@ pub type Game {
   claim @score <= @used.size
   // Nothing but a word that's played, or ice that's spent, changes the heat, the ice, the used
   // words, the score or the category.
-  claim every method except [play, cool] { @is_same_turn(old self) }
+  claim every method except [play, cool, pass] { @is_same_turn(old self) }
 
 spec fn is_playable(word: Str, keyboard: Keyboard, used: [Text]) -> Bool {
   not used.has(word) and every byte in word.bytes {
@@ -93,9 +93,27 @@ pub spec fn Game.has_cooled(self, key: Letter, earlier: Game) -> Bool {
     and identical(self, Game { ..earlier, keyboard: @keyboard, ice: @ice })
 }
 
+// Whether a category other than the one that's asked for can be answered.
+pub spec fn Game.can_pass(self) -> Bool {
+  any at, category in @categories { @asked != at and has_answer(category, @keyboard, @used) }
+}
+
+// Whether this is the earlier game with one cube spent on a turn with no word, and another category
+// called.
+pub spec fn Game.has_passed(self, earlier: Game) -> Bool {
+  @keyboard == earlier.keyboard.after("")
+    and @ice == earlier.ice - 1
+    and @used == earlier.used
+    and @score == earlier.score
+    and not @has_taken_hint
+    and @asked is not none
+    and @asked != earlier.asked
+    and identical(@categories, earlier.categories)
+}
+
 pub type Refusal = game_over | melted(Letter) | already_used | not_listed
 
-pub type IceRefusal = melted(Letter) | cold(Letter)
+pub type IceRefusal = melted(Letter) | cold(Letter) | no_other_category
 
 pub fn Game.new(take categories: Frozen<List<Category>>, layout: Layout, seed: Int) -> Game {
   claim result.is_fresh() and result.keyboard.layout == layout
@@ -204,6 +222,22 @@ pub fn Game.cool(edit self, key: Letter) {
   if @keyboard.heat(key) == 0 { fail IceRefusal.cold(key) }
   @keyboard = @keyboard.cooled(key)
   @ice -= 1
+}
+
+// Spends a cube to take a turn with no word, or fails with an IceRefusal.
+pub fn Game.pass(edit self) {
+  proved require @ice > 0
+  claim succeeds == (old self).can_pass()
+  claim if succeeds { @has_passed(old self) } else { identical(self, old self) }
+
+  // A turn with no word melts nothing, so these can still be answered after it.
+  choices = answerable(@categories, @keyboard, @used)
+  if choices.all(choice => @asked == choice) { fail IceRefusal.no_other_category }
+  @keyboard = @keyboard.after("")
+  @ice -= 1
+  @has_taken_hint = false
+  @asked = draw_next(choices, edit @round, edit @rng)
+  @cube = cube_for(@categories, @asked, @keyboard, @used)
 }
 
 // Returns the words that would be accepted now.

@@ -157,3 +157,20 @@ test "if no ice is spent, a seed gives the game that it always did" {
     [46, 16, 20, 53, 100, 29, 25, 36, 8, 17, 16, 67, 10, 40, 34, 52, 14, 97, 66, 45, 26, 6, 61, 14, 41, 15]
     """
 }
+
+test "a category that's passed has had its turn, and doesn't come twice running" (seed: Int) {
+  var game = game_of(["qa qb qc", "ja jb jc", "xa xb xc"], seed), calls = List<Text>()
+  for turn in 0..9 {
+    category = game.category() else panic("it's over already")
+    expect calls.last() != some(category.call)
+    calls.push(category.call)
+    if game.ice > 0 and turn != 1 {
+      game.pass()
+    } else {
+      game.play(game.answers().first() else panic("it can't be answered"))
+    }
+  }
+
+  expect game.used.size <= 7
+  for round in calls.chunks(3) { expect Set.of(round).size == 3 }
+}

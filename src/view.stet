@@ -53,7 +53,7 @@ table key_help(phase: Phase, has_ice: Bool) -> Str {
   :playing           | false => "Enter: play   Ctrl-U: clear   Tab: hint (no point)   Esc: give up"
   :playing           | true  => "Enter: play   *: use ice   Tab: hint (no point)   Esc: give up"
   :asking_to_give_up | _     => "Enter: give up   Any other key: keep playing"
-  :asking_to_use_ice | _     => "Letter: cool that key   Any other key: cancel"
+  :asking_to_use_ice | _     => "Letter: cool that key   Space: pass   Any other key: cancel"
   :over              | _     => "Space: play again   Esc: quit"
 }
 
@@ -78,6 +78,8 @@ fn handle(edit app: App, event: Event) -> Bool {
   spec was_offering_ice = (old app).phase is :asking_to_use_ice
   spec letter = if event is :key(:char(typed), :plain) { letter_of(typed) } else { none }
   spec is_cooling = was_offering_ice and letter is some(chosen) and (old app).game.can_cool(chosen)
+  spec is_passing =
+    was_offering_ice and event is :key(:char(' '), :plain) and (old app).game.can_pass()
 
   // Enter plays and scores an answer, and leaves the heat and the ice that were previewed.
   claim if is_turn {
@@ -91,8 +93,24 @@ fn handle(edit app: App, event: Event) -> Bool {
   // At "Use an ice cube?", a letter cools its key for one cube, unless that's melted or cold.
   claim if is_cooling and letter is some(chosen) { app.game.has_cooled(chosen, (old app).game) }
 
+  // There Space passes for one cube, unless no other category can be answered.
+  claim if is_passing { app.game.has_passed((old app).game) and app.draft.is_empty() }
+
+  // Spending ice never melts a key, brings one back or ends the game.
+  claim if was_offering_ice {
+    app.game.keyboard.has_same_lava((old app).game.keyboard) and app.phase is not :over
+  }
+
+  // A cube is lost only for a key that got cooler or a category that was passed.
+  claim if app.game.ice < (old app).game.ice and not is_rematch {
+    app.game.ice == (old app).game.ice - 1
+      and (is_passing
+        or (letter is some(chosen)
+          and app.game.keyboard.heat(chosen) < (old app).game.keyboard.heat(chosen)))
+  }
+
   // No other key changes the heat, the ice, the used words, the category or the score.
-  claim if not is_turn and not is_cooling and not is_rematch {
+  claim if not is_turn and not is_cooling and not is_passing and not is_rematch {
     app.game.is_same_turn((old app).game)
   }
 
@@ -125,6 +143,15 @@ fn handle(edit app: App, event: Event) -> Bool {
   claim if is_press {
     (app.phase is :asking_to_give_up)
       == (event is :key(:escape, _) and (is_in_play or (old app).phase is :playing))
+  }
+
+  // So is "Use an ice cube?", from a * that's pressed with a cube in hand.
+  claim if is_press and app.phase is :asking_to_use_ice {
+    is_in_play and event is :key(:char('*'), _)
+  }
+
+  claim if is_in_play and event is :key(:char('*'), :plain) {
+    (app.phase is :asking_to_use_ice) == (app.game.ice > 0)
   }
 
   // A paste or a click changes nothing.
@@ -165,13 +192,17 @@ fn handle(edit app: App, event: Event) -> Bool {
 fn answer_ice_question(edit app: App, event: Event) -> Bool {
   proved require app.phase is :asking_to_use_ice
 
-  if event is :key(:char(char), :plain) and letter_of(char) is some(key) {
-    app.cool(key)
-    return true
+  match event {
+    :key(:char(' '), :plain) => app.pass()
+    :key(:char(char), :plain) if letter_of(char) is some(key) => app.cool(key)
+    :key(_, _) | :unknown(_) => {
+      app.keep_playing()
+      return false
+    }
+    else => return false
   }
 
-  if event is :key(_, _) | :unknown(_) { app.keep_playing() }
-  false
+  true
 }
 
 // Of the modifiers that a key had before Esc was joined to it, only Ctrl matters here.
@@ -274,6 +305,7 @@ fn notice_line(app: App, notice: Notice) {
     :no_ice => centered("You have no ice.", bad)
     :ice_refused(refusal) => centered("{ice_reason(refusal)} No ice used.", bad)
     :cooled(key) => centered(cooling_report(app, key), good)
+    :passed => centered("You passed.", good)
   }
 }
 
@@ -320,6 +352,7 @@ fn ice_reason(refusal: IceRefusal) -> Text {
   match refusal {
     :melted(key) => "{capital(key)} is lava!"
     :cold(key) => "{capital(key)} is already cold."
+    :no_other_category => "There's no other category."
   }
 }
 

@@ -877,3 +877,63 @@ test "on the final screen, * does nothing" {
   expect over.contains("Ice 1   Score 1") and press(edit app, "*") == over
   expect press(edit app, "A") == over
 }
+
+test "a pass is a turn with no word, which forgets its hint" {
+  var app = with_one_cube()
+  before = press(edit app, "")
+  screen = press(edit app, "\t* ")
+  expect has_line(screen, "You passed.") and screen.contains("Ice 0   Score 1") and app.draft == ""
+  for (key, was, now) in [('j', 32, 27), ('s', 28, 23), ('e', 24, 21)] {
+    expect shown_heat(before, Letter(key)) == was and shown_heat(screen, Letter(key)) == now
+  }
+
+  expect screen.contains("Name ") and not screen.contains("Name a tree")
+  expect not screen.contains("Name a job")
+  for answer in app.game.answers() {
+    var game = copy app.game
+    game.play(answer)
+    expect game.score == 2
+  }
+
+  expect press(edit app, "{app.game.answers()[0]}\r").contains("Score 2")
+  ask(edit app)
+  expect press(edit app, "\r").contains("You lasted 2 words and scored 2.")
+  expect press(edit app, " ").contains("Ice 0")
+}
+
+test "late in a game, a pass is refused if no other category can be answered" {
+  var app = seeded(5)
+  _ = press(edit app, "Saint Vincent and the Grenadines\rCOOK\r")
+  while built_in.count(category => has_typable_word(app, category)) > 1 {
+    _ = press(edit app, "\t\r")
+  }
+
+  _ = press(edit app, "x")
+  before = copy app
+  screen = press(edit app, "* ")
+  expect has_line(screen, "There's no other category. No ice used.") and screen.contains("Ice 1")
+  expect app.game.keyboard == before.game.keyboard and app.draft == "x"
+}
+
+fn has_typable_word(app: App, category: Category) -> Bool {
+  lava = lava_keys(app)
+  category.words.any(
+    word => not app.game.used.has(word) and not lava.any(key => word.bytes.has(key))
+  )
+}
+
+test "a window of 18 rows has room for ice" {
+  var app = with_one_cube()
+  typed = press(edit app, "VET", (80, 18))
+  asked = press(edit app, "*", (80, 18))
+  expect last_line(typed) == "Enter: play   *: use ice   Tab: hint (no point)   Esc: give up"
+  expect last_line(asked) == "Letter: cool that key   Space: pass   Any other key: cancel"
+  expect has_line(asked, "Use an ice cube?")
+  for screen in [typed, asked] {
+    expect screen.contains("Ice 1") and has_line(screen, "Name a job") and has_line(screen, "VET")
+    expect screen.count("▗▄▄▄▄▄▖") == 26 and screen.count("▝▀▀▀▀▀▘") == 26
+    expect screen.contains("▐*V  •▌")
+      and screen.contains("▐ 0→20▌")
+      and shown_heat(screen, 'v') == 20
+  }
+}
