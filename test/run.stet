@@ -40,6 +40,9 @@ fn main() {
   terminal.add("\t".bytes)
   wait_for(terminal, edit screen, "0→")
 
+  terminal.add("*".bytes)
+  wait_for(terminal, edit screen, "You have no ice.")
+
   // Hints alone play a whole game, in far fewer turns than these.
   terminal.add("\r\t".repeat(200).bytes)
   wait_for(terminal, edit screen, "No answer is left")
