@@ -140,11 +140,21 @@ pub fn Game.category(self) -> read Category? { @categories[try @asked] }
 
 // Returns the key that has a cube on show, if any does.
 pub fn Game.shown_cube(self) -> Letter? {
+  claim result == if not @has_taken_hint and @ice < 3 { @cube } else { none }
+
+  // An answer of this turn wins it.
+  claim if result is some(key) {
+    @category() is some(category)
+      and any word in category.words { @is_answer(word) and word.bytes.has(key) }
+  }
+
   if @has_taken_hint or @ice == max_ice { none } else { @cube }
 }
 
 // Returns whether playing this word would win a cube.
 pub fn Game.wins_cube(self, word: Str) -> Bool {
+  claim result == (@is_answer(word) and @shown_cube() is some(key) and word.bytes.has(key))
+
   @shown_cube() is some(key) and word.bytes.has(key) and @refusal(word) is none
 }
 

@@ -96,6 +96,11 @@ fn handle(edit app: App, event: Event) -> Bool {
   // There Space passes for one cube, unless no other category can be answered.
   claim if is_passing { app.game.has_passed((old app).game) and app.draft.is_empty() }
 
+  // Any key ends that question, and only a pass touches the word.
+  claim if was_offering_ice and is_press {
+    app.phase is :playing and (is_passing or app.draft == (old app).draft)
+  }
+
   // Spending ice never melts a key, brings one back or ends the game.
   claim if was_offering_ice {
     app.game.keyboard.has_same_lava((old app).game.keyboard) and app.phase is not :over
