@@ -18,6 +18,7 @@ and colemak. With the same seed and the same words, you get the same game.
 | Enter | Plays the word, for a point |
 | Backspace, Ctrl-U | Erase a letter, or the whole word |
 | Tab | Types an answer for you, but that turn scores nothing |
+| `*` | Asks what to spend an ice cube on |
 | Esc | Asks whether to give up. On the final screen it quits, and Space plays again |
 
 These count as the plain letter, in either case: àáâãäå as A, ç as C, èéêë as E, ìíîï as I, ñ as N,
@@ -29,7 +30,7 @@ does its usual job.
 
 A terminal sends Esc and quick keys just as it sends one special key, so those keys may be lost.
 Quick means within 50 ms, or up to half a second in tmux. During play, Esc and one quick key look
-like that key with Alt, and a letter, Enter or Tab is lost. On any screen, Esc, a capital O or a [,
+like that key with Alt, and a letter, `*`, Enter or Tab is lost. On any screen, Esc, a capital O or a [,
 and what follows are read as one key, which acts in their place. Esc O A is the up arrow, and
 Esc O M is the keypad's Enter, which gives up if the question is showing.
 
@@ -43,6 +44,29 @@ Nothing heats up until a word is accepted, and there's no clock. Each accepted w
 The game ends when no category has an unused answer that you can type. There are 14 categories and
 about 2,900 answers, in src/words/.
 
+## Ice
+When a category is called, a cube is placed on one of J, K, Q, V, W, X, Y and Z, and shows as a `*`
+beside the letter. Of those that at least three of the turn's remaining answers use, it takes the
+coolest. A tie goes to the key that fewer of them use, and then to the earlier in the alphabet. If
+none qualifies, the turn has no cube. It stays on its key for that turn alone, and is hidden after a
+hint and while you hold three.
+
+An accepted word that uses the key of a cube on show wins it, even if the key melts, and its message
+ends in "+1 ice". The header shows what you hold. Every game starts with none, and leftover cubes
+score nothing.
+
+With a cube in hand, `*` asks "Use an ice cube?", and the next key answers:
+
+| Key | What it does |
+|-|-|
+| A letter | Cools that key by 50°, to no less than 0°, for one cube. No turn passes, and your word stays |
+| Space | Passes the category, for one cube. That's a turn with no word: heat spreads and fades, your word is erased, nothing scores, and another category is called |
+| Any other key | Only takes the question away, even if it's Enter, Tab or Esc. Ctrl-C still leaves |
+
+You keep the cube if the key is lava or already at 0°, or if there's no other category to pass to.
+You may spend several in a turn, and after a hint. A hint before a pass doesn't cost the next turn's
+point.
+
 ## What's proved
 These hold for any word lists, on all five layouts, whatever keys you press.
 
@@ -50,8 +74,9 @@ These hold for any word lists, on all five layouts, whatever keys you press.
   haven't melted. It scores one point, or none after a hint. No word counts twice in a game.
 - A refused word changes nothing in the game, not even the score, and the reason for refusing it is
   true.
-- Only an accepted word or a new game changes the heat, the used words, the category or the score.
-  Typing, erasing, a hint, Esc, a paste and waiting don't. Only Tab forfeits a point.
+- Only an accepted word, a cube that's spent or a new game changes the heat, the ice, the used
+  words, the category or the score. Typing, erasing, a hint, Esc, a paste and waiting don't. Only
+  Tab forfeits a point.
 - Until the game is over, the category that's asked for has a word that would be accepted, and Tab
   types such a word.
 - Playing a word and finding a hint can't crash, short of running out of memory. Drawing the screen
@@ -65,7 +90,20 @@ These hold for any word lists, on all five layouts, whatever keys you press.
   can be answered.
 - A key that a word uses ends the turn at 20° or more, and one that touches it at 4° or more. Any
   other key doesn't melt, and if it's warm it cools, unless a hotter key is beside it.
-- A new game starts cold, with no words used and no points. The best score is the highest reached.
+- A new game starts cold, with no words used, no points and no ice. The best score is the highest
+  reached.
+- A cube that's on show can be won by an answer of this turn. Enter wins one cube exactly when the
+  word is accepted and uses that key. None is on show after a hint or while you hold three.
+- For given answers and heat, the cube's key is chosen by the rule above. That each turn places its
+  cube from its own answers and heat is only tested.
+- You hold from none to three cubes. Within a game, you lose one only for a key that got cooler or a
+  category that was passed.
+- At "Use an ice cube?", a letter whose key is neither lava nor at 0° takes 50° off it, to no less
+  than 0°, for one cube. Nothing else in the game changes, and your word stays.
+- There, Space passes exactly when another category can be answered. That costs one cube, is a turn
+  with no word, leaves the score and the used words alone, lifts a hint's cost and calls another
+  category. Any other key ends the question, and leaves the game and your word as they were.
+- Spending ice never melts a key, brings one back or ends the game.
 
 The proofs start at the event that the terminal library hands to `handle` in src/view.stet. They end
 at the state that the screen is drawn from, and the temperatures that are passed to src/floor.stet.
@@ -77,19 +115,23 @@ Those about heat take "touches" to mean whatever src/layout.stet says.
 - The exact amounts of heat, and so how soon a key melts, against a plain model on every layout.
 - That the screen shows the state faithfully. Whole games compare the preview's numbers and warnings
   with what follows Enter, and random keys compare the score and the messages with a plain tally.
+- Where each turn's cube is shown, the ice in the header, and that a word's message says "+1 ice"
+  exactly when it wins a cube, against a plain tally through a whole game on each layout.
+- That a seed gives the same two games as it did before there was ice, if none is spent.
 - That a key has the color of the heat that the word would leave, and that its letter and number
   stand out from it by 3 to 1 or more, for every heat. That's in true color. The colors of lava and
   of the messages, and what a terminal with fewer colors shows, aren't checked.
 - That a window which shows the keyboard also shows the text above it and the line that names the
   keys.
-- The wording of a refusal, and its advice to drop a final S.
+- The wording of a refusal, its advice to drop a final S, and the reason given for refusing ice.
 - That the letters, the erasing keys, Esc and Space do their jobs, and that the terminal marks a
   paste as one.
 - Which characters count as which letter, for all of Unicode, and that an accented letter does what
   its plain one does on every screen.
 - That a key which answers "Give up this game?" with no goes on to do its usual job, as does one
   that follows the answering Esc at once.
-- That categories come in rounds, in a random order, and that a turn's hint stays the same.
+- That categories come in rounds, in a random order, that one which is passed has had its turn, and
+  that a turn's hint stays the same.
 - `--layout`, `--seed`, the exit codes and the score that's printed on quitting.
 - The form of the lists, one sample from each, and that every member of the United Nations is a
   country. Whether any other word belongs in a list is a matter of judgment.

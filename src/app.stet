@@ -144,6 +144,8 @@ pub fn App.ask_for_hint(edit self) {
 
 // A game that was given up still has its last turn's cube, which can't be won any more.
 pub fn App.shown_cube(self) -> Letter? {
+  claim if @phase is :over { result is none } else { result == @game.shown_cube() }
+
   if @phase is :over { none } else { @game.shown_cube() }
 }
 
