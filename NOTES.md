@@ -6,9 +6,13 @@
   temperatures appear as soon as the letters make an answer.
 - **May a word be used again in another category?** No. ORANGE is spent as a color once it has been
   a fruit.
-- **What if cooling a key uncovers a cube that my word already steps on?** With three cubes in hand,
-  the word's message promised no ice, and now Enter would win some. The preview has to say so, so in
-  that one case the message goes on: "Ice cooled A to 0°. Your word now wins +1 ice".
+- **May I play both SHOE and SHOES?** No. They're one answer, which counts only once (rule 4), so
+  either spends the other, in every category. A word that the category lists is always an answer of
+  its own, so DRUM and DRUMS, which are both listed, still score a point each.
+- **What if Y has melted, and all that a category has left is plurals such as CHERRIES?** It can
+  still be answered, so it's called and the game goes on (rule 2). Only in such a turn do Tab and
+  "you could have said" give a plural, since the listed spelling would be refused, and only then are
+  plurals counted, so that it doesn't say "0 answers left". The turn has no cube.
 
 ## Rules that must always hold
 1. A word that needs a melted key is refused, and a refused word costs me nothing.
@@ -28,11 +32,17 @@
 11. I hold from none to three cubes, and lose one only for a key that got cooler or a category that
     was passed.
 12. Spending ice never melts a key, brings one back, or ends my game.
+13. A plural heats the keys that I typed, exactly as its preview showed.
+14. A word that's neither listed in the category nor a regular plural that it takes is refused, and
+    costs me nothing.
 
 ## Other rules
 - Case, spaces and hyphens don't matter: "Polar bear" is POLARBEAR. A paste is ignored.
-- A word has to be spelled as it's listed. If dropping a final S would make it an answer, the refusal
-  says so.
+- A word has to be spelled as it's listed or, except for a country, as its regular plural. If
+  dropping a final S would make it an answer, the refusal says so.
+- A plural of two listed answers, as AXES is of AX and AXE, spends just one: the first in the list
+  that's unused.
+- A plural is spent as I typed it too. After HEARTS as a part of the body, HEARTS is used as a game.
 - Ctrl-H erases a letter as Backspace does, and Ctrl-W the whole word as Ctrl-U does. Ctrl with an
   accented letter isn't a shortcut.
 - At "Give up this game?", a key with no job, such as an arrow, only takes the question away. A
@@ -43,6 +53,8 @@
 - A paste, a click, a resize and waiting leave "Use an ice cube?" up. Canceling it brings back the
   message that it covered.
 - A cube is placed even while I hold three, by the heat at that moment, and shows once I spend one.
+- If cooling a key uncovers a cube that my word already steps on, the message goes on: "Ice cooled A
+  to 0°. Your word now wins +1 ice". The owner has settled this.
 - Ice is refused for a key that's at 0° now, whatever the preview says that it will reach.
 - The final screen's header still shows the ice that was left over.
 - A refused word stays on the screen to be corrected.
