@@ -1,7 +1,22 @@
 // The built-in categories, whose answers are in words/.
+import ./plural { is_plural, plurals }
 
 // `call` finishes the sentence "Name …".
-pub data Category { call: Text, words: List<Text> }
+pub data Category { call: Text, words: List<Text>, takes_plurals: Bool = true }
+
+// Whether this word is a way to give that listed answer. A word that's listed is only ever itself.
+pub spec fn Category.spells(self, word: Str, listed: Str) -> Bool {
+  @words.has(listed)
+    and if @words.has(word) { word == listed } else { @takes_plurals and is_plural(word, listed) }
+}
+
+// Returns the listed answers that a word can stand for. AXES stands for both AX and AXE.
+pub fn Category.meanings(self, word: Str) -> List<Text> {
+  claim every listed: Text { result.has(listed) == @spells(word, listed) }
+
+  if @words.has(word) { return [word] }
+  @words.filter(listed => @takes_plurals and plurals(listed).has(word))
+}
 
 const animals: [u8] = embed "words/animals.txt"
 const body: [u8] = embed "words/body.txt"
@@ -23,7 +38,7 @@ pub const built_in: List<Category> = [
   from_file("a part of the body", body),
   from_file("something to wear", clothing),
   from_file("a color", colors),
-  from_file("a country", countries),
+  Category { ..from_file("a country", countries), takes_plurals: false },
   from_file("a dish or a snack", food),
   from_file("something in a home", household),
   from_file("a musical instrument", instruments),

@@ -8,7 +8,10 @@ import ./layout { Layout, Letter }
 pub type Game {
   categories: Frozen<List<Category>>,
   pub readonly keyboard: Keyboard,
+  // The words that were played, as they were typed.
   pub readonly used: List<Text>,
+  // What can't be played again: those words, and the listed answer behind each plural.
+  spent: List<Text>,
   // Each word scores a point, unless the player took a hint on its turn.
   pub readonly score: Size = 0,
   pub readonly has_taken_hint: Bool = false,
@@ -24,53 +27,66 @@ pub type Game {
 }
   // The category that's asked for can be answered.
   claim if @asked is some(at) {
-    at < @categories.size and has_answer(@categories[at], @keyboard, @used)
+    at < @categories.size and has_answer(@categories[at], @keyboard, @spent)
   }
   // The game goes on for as long as any category can be.
   claim if @asked is none {
-    every category in @categories { not has_answer(category, @keyboard, @used) }
+    every category in @categories { not has_answer(category, @keyboard, @spent) }
   }
   // One of this turn's answers steps on the cube.
   claim if @cube is some(key) {
     @asked is some(at) and any word in @categories[at].words {
-      is_playable(word, @keyboard, @used) and word.bytes.has(key)
+      is_playable(word, @keyboard, @spent) and word.bytes.has(key)
     }
   }
   // The round ends with the category that's asked for.
   claim @asked is none or @round.last() == @asked
   // No word counts twice.
   claim every word in @used { @used.count(other => other == word) == 1 }
+  claim every word in @used { @spent.has(word) }
   claim @score <= @used.size
   // Nothing but a word that's played, or ice that's spent, changes the heat, the ice, the used
   // words, the score or the category.
   claim every method except [play, cool, pass] { @is_same_turn(old self) }
 
-spec fn is_playable(word: Str, keyboard: Keyboard, used: [Text]) -> Bool {
-  not used.has(word) and every byte in word.bytes {
+spec fn is_playable(word: Str, keyboard: Keyboard, spent: [Text]) -> Bool {
+  not spent.has(word) and every byte in word.bytes {
     Letter.of(byte) is some(key) and keyboard.heat(key) < melting_point
   }
 }
 
-spec fn has_answer(category: Category, keyboard: Keyboard, used: [Text]) -> Bool {
-  any word in category.words { is_playable(word, keyboard, used) }
+spec fn is_accepted(word: Str, category: Category, keyboard: Keyboard, spent: [Text]) -> Bool {
+  is_playable(word, keyboard, spent)
+    and any listed in category.words { category.spells(word, listed) and not spent.has(listed) }
 }
 
-// Whether this is a word of the category that's asked for, unused and free of melted keys.
+spec fn has_answer(category: Category, keyboard: Keyboard, spent: [Text]) -> Bool {
+  any word in category.words { is_playable(word, keyboard, spent) }
+}
+
+// Whether this is an unused answer of the category that's asked for, or its plural, and is free of
+// melted keys.
 pub spec fn Game.is_answer(self, word: Str) -> Bool {
-  @asked is some(at) and @categories[at].words.has(word) and is_playable(word, @keyboard, @used)
+  @asked is some(at) and is_accepted(word, @categories[at], @keyboard, @spent)
+}
+
+// Whether this is an answer, and is spelled as it's listed.
+pub spec fn Game.is_listed_answer(self, word: Str) -> Bool {
+  @is_answer(word) and @category() is some(category) and category.words.has(word)
 }
 
 pub spec fn Game.asks_what_can_be_answered(self) -> Bool {
-  @category() is some(category) and has_answer(category, @keyboard, @used)
+  @category() is some(category) and has_answer(category, @keyboard, @spent)
 }
 
 // Whether every word of every category is used or needs a melted key.
 pub spec fn Game.is_exhausted(self) -> Bool {
-  every category in @categories { not has_answer(category, @keyboard, @used) }
+  every category in @categories { not has_answer(category, @keyboard, @spent) }
 }
 
 pub spec fn Game.is_fresh(self) -> Bool {
   @used.is_empty()
+    and @spent.is_empty()
     and @score == 0
     and @ice == 0
     and not @has_taken_hint
@@ -95,7 +111,7 @@ pub spec fn Game.has_cooled(self, key: Letter, earlier: Game) -> Bool {
 
 // Whether a category other than the one that's asked for can be answered.
 pub spec fn Game.can_pass(self) -> Bool {
-  any at, category in @categories { @asked != at and has_answer(category, @keyboard, @used) }
+  any at, category in @categories { @asked != at and has_answer(category, @keyboard, @spent) }
 }
 
 // Whether this is the earlier game with one cube spent on a turn with no word, and another category
@@ -104,6 +120,7 @@ pub spec fn Game.has_passed(self, earlier: Game) -> Bool {
   @keyboard == earlier.keyboard.after("")
     and @ice == earlier.ice - 1
     and @used == earlier.used
+    and @spent == earlier.spent
     and @score == earlier.score
     and not @has_taken_hint
     and @asked is not none
@@ -123,7 +140,7 @@ pub fn Game.new(take categories: Frozen<List<Category>>, layout: Layout, seed: I
   var round = List<Size>(), rng = random.new(seed)
   asked = draw_next(answerable(categories, keyboard, []), edit round, edit rng)
   cube = cube_for(categories, asked, keyboard, [])
-  Game { categories, keyboard, used: [], asked, cube, round, rng }
+  Game { categories, keyboard, used: [], spent: [], asked, cube, round, rng }
 }
 
 // Returns a fresh game with the same lists and layout.
@@ -166,17 +183,26 @@ pub fn Game.refusal(self, word: Str) -> Refusal? {
   claim match result {
     some(:game_over) => @is_exhausted()
     some(:melted(key)) => word.bytes.has(key) and @keyboard.is_melted(key)
-    some(:already_used) => @used.has(word)
-    some(:not_listed) => not (@category() is some(category) and category.words.has(word))
-      or word.bytes.any(byte => Letter.of(byte) is none)
+    some(:already_used) => @spent.has(word)
+      or (@category() is some(category) and any listed in @spent { category.spells(word, listed) })
+    some(:not_listed) => word.bytes.any(byte => Letter.of(byte) is none)
+      or (@category() is some(category)
+        and every listed in category.words { not category.spells(word, listed) })
     none => true
   }
 
   category = @category() else return :game_over
   if @keyboard.first_melted(word) is some(key) { return :melted(key) }
-  if @used.has(word) { return :already_used }
-  if not category.words.has(word) or not @keyboard.can_type(word) { return :not_listed }
+  if @spent.has(word) { return :already_used }
+  meanings = category.meanings(word)
+  if meanings.is_empty() or not @keyboard.can_type(word) { return :not_listed }
+  if meanings.all(listed => @spent.has(listed)) { return :already_used }
   none
+}
+
+// Returns the listed answer that playing this word would spend.
+fn Game.meaning(self, word: Str) -> Text? {
+  (try @category()).meanings(word).first_where(listed => not @spent.has(listed))
 }
 
 // Returns the keyboard as it would be once this word was played.
@@ -197,12 +223,23 @@ pub fn Game.play(edit self, word: Str) {
     @score == old @score + (if old @has_taken_hint { 0 } else { 1 }) and not @has_taken_hint
   }
 
+  // It spends the word and one unused answer that it stands for, and nothing else.
+  claim if succeeds {
+    (old self).category() is some(category) and any listed in category.words {
+      category.spells(word, listed) and not (old @spent).has(listed) and every other: Text {
+        @spent.has(other) == ((old @spent).has(other) or other == word or other == listed)
+      }
+    }
+  }
+
   claim @ice == old @ice + (if (old self).wins_cube(word) { 1 } else { 0 })
   claim identical(@categories, old @categories)
 
   // A category comes twice running only if no other can be answered.
   claim if succeeds and @asked == old @asked {
-    every at, category in @categories { @asked == at or not has_answer(category, @keyboard, @used) }
+    every at, category in @categories {
+      @asked == at or not has_answer(category, @keyboard, @spent)
+    }
   }
 
   // Words that need lava never get through, and nothing brings a melted key back.
@@ -213,13 +250,16 @@ pub fn Game.play(edit self, word: Str) {
   }
 
   if @refusal(word) is some(refusal) { fail refusal }
+  listed = @meaning(word) else panic("an accepted word stands for an unused answer")
   if @wins_cube(word) { @ice += 1 }
   @keyboard = @keyboard.after(word)
   @used.push(word)
+  @spent.push(word)
+  @spent.push_unique(listed)
   if not @has_taken_hint { @score += 1 }
   @has_taken_hint = false
-  @asked = draw_next(answerable(@categories, @keyboard, @used), edit @round, edit @rng)
-  @cube = cube_for(@categories, @asked, @keyboard, @used)
+  @asked = draw_next(answerable(@categories, @keyboard, @spent), edit @round, edit @rng)
+  @cube = cube_for(@categories, @asked, @keyboard, @spent)
 }
 
 // Spends a cube on a key, or fails with an IceRefusal.
@@ -241,21 +281,21 @@ pub fn Game.pass(edit self) {
   claim if succeeds { @has_passed(old self) } else { identical(self, old self) }
 
   // A turn with no word melts nothing, so these can still be answered after it.
-  choices = answerable(@categories, @keyboard, @used)
+  choices = answerable(@categories, @keyboard, @spent)
   if choices.all(choice => @asked == choice) { fail IceRefusal.no_other_category }
   @keyboard = @keyboard.after("")
   @ice -= 1
   @has_taken_hint = false
   @asked = draw_next(choices, edit @round, edit @rng)
-  @cube = cube_for(@categories, @asked, @keyboard, @used)
+  @cube = cube_for(@categories, @asked, @keyboard, @spent)
 }
 
-// Returns the words that would be accepted now.
+// Returns the listed words that would be accepted now.
 pub fn Game.answers(self) -> List<Text> {
-  claim every word: Text { result.has(word) == @is_answer(word) }
+  claim every word: Text { result.has(word) == @is_listed_answer(word) }
 
   category = @category() else return []
-  playable_words(category, @keyboard, @used)
+  playable_words(category, @keyboard, @spent)
 }
 
 // Returns one of the answers, or none if the game is over. It's any answer and not the coolest, and
@@ -279,34 +319,34 @@ pub fn Game.take_hint(edit self) -> Text? {
   word
 }
 
-fn can_play(word: Str, keyboard: Keyboard, used: [Text]) -> Bool {
-  claim result == is_playable(word, keyboard, used)
+fn can_play(word: Str, keyboard: Keyboard, spent: [Text]) -> Bool {
+  claim result == is_playable(word, keyboard, spent)
 
-  keyboard.can_type(word) and not used.has(word)
+  keyboard.can_type(word) and not spent.has(word)
 }
 
-fn playable_words(category: Category, keyboard: Keyboard, used: [Text]) -> List<Text> {
-  category.words.filter(word => can_play(word, keyboard, used))
+fn playable_words(category: Category, keyboard: Keyboard, spent: [Text]) -> List<Text> {
+  category.words.filter(word => can_play(word, keyboard, spent))
 }
 
 // Returns the key that gets the cube when this category is called.
-fn cube_for(categories: [Category], asked: Size?, keyboard: Keyboard, used: [Text]) -> Letter? {
-  place_cube(playable_words(categories[try asked], keyboard, used), keyboard)
+fn cube_for(categories: [Category], asked: Size?, keyboard: Keyboard, spent: [Text]) -> Letter? {
+  place_cube(playable_words(categories[try asked], keyboard, spent), keyboard)
 }
 
 // Returns the positions of the categories that still have an answer.
-fn answerable(categories: [Category], keyboard: Keyboard, used: [Text]) -> List<Size> {
+fn answerable(categories: [Category], keyboard: Keyboard, spent: [Text]) -> List<Size> {
   claim every at in result {
-    at < categories.size and has_answer(categories[at], keyboard, used)
+    at < categories.size and has_answer(categories[at], keyboard, spent)
   }
 
   claim every at, category in categories {
-    if has_answer(category, keyboard, used) { result.has(at) }
+    if has_answer(category, keyboard, spent) { result.has(at) }
   }
 
   var positions = List<Size>()
   for at, category in categories {
-    if category.words.any(word => can_play(word, keyboard, used)) { positions.push(at) }
+    if category.words.any(word => can_play(word, keyboard, spent)) { positions.push(at) }
   }
 
   positions

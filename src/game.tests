@@ -23,7 +23,7 @@ test "a word that needs a melted key is refused, and adds no heat" {
 
 test "a word has to be whole and in the list" {
   var game = game_of(["cat dog"])
-  expect game.play(each("", "ca", "cats", "CAT", "cow")) fails :not_listed
+  expect game.play(each("", "ca", "cates", "catss", "CAT", "cow")) fails :not_listed
   expect game.keyboard == Keyboard.new(:qwerty) and game.used.is_empty()
 }
 
@@ -31,6 +31,41 @@ test "a word that's in two categories can be used in only one" {
   var game = game_of(["orange fig", "orange red"], each(0..4))
   game.play("orange")
   expect game.play("orange") fails :already_used
+}
+
+test "an answer and its plural count once between them, in any category" {
+  var game = game_of(["orange potato fig", "orange potato red"], each(0..2))
+  forms = each(["orange", "oranges"], ["potato", "potatos", "potatoes"])
+  game.play(forms[each(0, forms.size - 1)])
+  for again in forms { expect game.play(again) fails :already_used }
+  expect game.score == 1 and game.answers().size == 2
+}
+
+test "a plural that's listed is an answer of its own" {
+  var game = game_of(["drum drums harp"])
+  (first, second) = each(("drum", "drums"), ("drums", "drum"))
+  game.play(first)
+  expect game.play(first) fails :already_used
+  game.play(second)
+  expect game.score == 2 and game.answers() == ["harp"]
+}
+
+test "a plural of two answers spends the first that's unused, and counts once" {
+  var fresh = game_of(["ax axe saw"]), after_ax = copy fresh
+  fresh.play("axes")
+  expect fresh.answers() == ["axe", "saw"]
+  expect fresh.play("axes") fails :already_used
+  after_ax.play("ax")
+  after_ax.play("axes")
+  expect after_ax.answers() == ["saw"]
+}
+
+test "a plural that another category lists counts in only one, and there spends just itself" {
+  var game = game_of(["heart lung", "hearts polo"], each(0..4))
+  was_plural = game.answers().has("heart")
+  game.play("hearts")
+  expect game.play("hearts") fails :already_used
+  expect game.answers() == if was_plural { ["polo"] } else { ["heart", "lung"] }
 }
 
 test "a word may melt a key that it needs, and the game ends when no answer is left" {

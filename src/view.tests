@@ -187,8 +187,8 @@ test "a refusal says why, and the word stays to be corrected" {
   expect screen_after("banana\rpapaya\rpear\r").contains("A is lava! No heat added.")
   expect screen_after("fig\rfig\r").contains("You've used that one.")
   expect screen_after("fog\r").contains("That's not on my list.")
-  expect screen_after("figs\r").contains("Try just FIG.")
-  expect screen_after("figs\r\x7f\r").contains("Score 1")
+  expect screen_after("figss\r").contains("Try just FIGS.")
+  expect screen_after("figss\r\x7f\r").contains("Score 1")
 }
 
 test "a plural is pointed out even if S is lava or the plural is used" {
@@ -719,7 +719,7 @@ test "a word wins the cube only if it steps on it, and says so before and after"
 
 test "a refused word wins nothing, though it steps on the cube" {
   var app = seeded(3)
-  for keys in ["JASMINES", "\r"] {
+  for keys in ["JASMINEES", "\r"] {
     screen = press(edit app, keys)
     expect not screen.contains("+1 ice") and screen.contains("Ice 0") and cubes_on(screen) == "J"
   }
@@ -835,7 +835,7 @@ test "Enter, Esc and an arrow only cancel the ice question, and a paste doesn't"
 
 test "any key that doesn't spend ice only takes the question away, even with Alt" {
   var app = with_one_cube()
-  before = press(edit app, each("", "VET", "VETS\r"))
+  before = press(edit app, each("", "VET", "VETES\r"))
   var others: List<Text> = ["ß", "🔥", "\x1b[3~", "\x1b[Z", "\x1b[E", "\x1b[97;9u"]
   for quick in ["a", "é", " ", "*", "\r", "\t", "\x7f"] { others.push("\x1b{quick}") }
   for byte in 0..128 {
@@ -1045,4 +1045,105 @@ test "all through a game, the screen agrees with a tally of ice" {
   }
 
   expect app.phase is :over and app.game.category() is none
+}
+
+test "SHOES is something to wear, and JEAN isn't" {
+  var app = seeded(28)
+  first = press(edit app, "")
+  expect first.contains("Name something to wear")
+  expect has_line(first, "200 answers left. Step on X for ice.")
+  expect has_line(press(edit app, "JEAN\r"), "That's not on my list. No heat added.")
+  typed = press(edit app, "\x15SHOES")
+  expect has_line(typed, "Safe. Press Enter to run.") and typed.contains("▐ S •☻▌")
+  expect typed.contains(" 0→44") and shown_heat(typed, 's') == 44
+  screen = press(edit app, "\r")
+  expect has_line(screen, "SHOES made it across.") and screen.contains("Score 1")
+  expect shown_heat(screen, 's') == 44 and has_line(screen, "shoes")
+}
+
+test "CHERRIES heats its own letters, and not the Y of CHERRY" {
+  var app = seeded(6)
+  first = press(edit app, "")
+  expect first.contains("Name a fruit or a vegetable")
+  expect has_line(first, "165 answers left. Step on Z for ice.")
+  refused = press(edit app, "CHERRYS\r")
+  expect has_line(refused, "That's not on my list. Try just CHERRY. No heat added.")
+  screen = press(edit app, "\x15CHERRIES\r")
+  expect screen.contains("Score 1")
+  for (key, heat) in [('e', 52), ('i', 20), ('s', 28), ('y', 4)] {
+    expect shown_heat(screen, Letter(key)) == heat
+  }
+}
+
+test "a regular plural scores" {
+  (seed, words) = each(
+    (6, ["PEACHES", "POTATOES", "POTATOS", "Sweet potatoes"]),
+    (9, ["MONKEYS", "FOXES", "WALRUSES", "SHEEPS"]),
+  )
+
+  for word in words {
+    var app = seeded(seed)
+    expect press(edit app, "{word}\r").contains("Score 1")
+  }
+}
+
+test "a plural that's misspelled, irregular or of another category costs nothing" {
+  (seed, word) = each(
+    (6, "PEACHS"),
+    (6, "GRAPEES"),
+    (6, "SHOES"),
+    (9, "MONKIES"),
+    (9, "FOXS"),
+    (9, "MICE"),
+    (9, "WOLVES"),
+  )
+
+  var app = seeded(seed)
+  screen = press(edit app, "{word}\r")
+  expect screen.contains(if seed == 6 { "Name a fruit" } else { "Name an animal" })
+  expect screen.contains("That's not on my list.") and screen.contains("Score 0")
+  expect screen.count(" 0° ") == 26
+}
+
+test "a plural wins the cube only by the letters that were typed" {
+  var missed = seeded(58), won = seeded(58)
+  listed = press(edit missed, "PANTRY")
+  expect listed.contains("Name something in a home") and cubes_on(listed) == "Y"
+  expect has_line(listed, "Safe. Press Enter to run. +1 ice")
+  expect has_line(press(edit missed, "\x15PANTRIES"), "Safe. Press Enter to run.")
+  expect press(edit missed, "\r").contains("Ice 0   Score 1")
+  screen = press(edit won, "KEYS\r")
+  expect has_line(screen, "KEYS made it across. +1 ice") and screen.contains("Ice 1")
+}
+
+test "a country has no plural, and every other category takes them" {
+  var app = seeded(5)
+  refused = press(edit app, "CHADS\r")
+  expect has_line(refused, "That's not on my list. Try just CHAD. No heat added.")
+  expect press(edit app, "\x15BAHAMAS\r").contains("Score 1")
+  for category in built_in {
+    expect category.takes_plurals == (category.call != "a country")
+  }
+}
+
+test "a plural is refused if its S is lava" {
+  var app = seeded(16)
+  vehicle = press(edit app, "SCISSORS\rBASS\r")
+  expect lava_keys(app) == "s".bytes and vehicle.contains("Name a vehicle")
+  expect has_line(vehicle, "120 answers left. Step on Y for ice.")
+  screen = press(edit app, "CARS\r")
+  expect has_line(screen, "S is lava! Try just CAR. No heat added.") and screen.contains("Score 2")
+}
+
+test "a hint's plural is played, and doesn't score" {
+  var app = seeded(6)
+  expect has_line(press(edit app, "\t"), "TOMATILLO")
+  screen = press(edit app, "S\r")
+  expect has_line(screen, "TOMATILLOS made it across.") and screen.contains("Score 0")
+}
+
+test "after an answer or its plural, both are used, and neither is advised" {
+  screen = screen_after(each("fig\r", "figs\r") + each("fig\r", "figs\r"))
+  expect has_line(screen, "You've used that one. No heat added.") and screen.contains("Score 1")
+  expect has_line(screen, "5 answers left")
 }
