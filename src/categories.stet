@@ -15,7 +15,12 @@ pub fn Category.meanings(self, word: Str) -> List<Text> {
   claim every listed: Text { result.has(listed) == @spells(word, listed) }
 
   if @words.has(word) { return [word] }
-  @words.filter(listed => @takes_plurals and plurals(listed).has(word))
+  @words.filter(listed => @plurals_of(listed).has(word))
+}
+
+// Returns the plurals that this category takes for one of its answers.
+pub fn Category.plurals_of(self, listed: Str) -> List<Text> {
+  if @takes_plurals { plurals(listed) } else { [] }
 }
 
 const animals: [u8] = embed "words/animals.txt"

@@ -61,7 +61,7 @@ spec fn is_accepted(word: Str, category: Category, keyboard: Keyboard, spent: [T
 }
 
 spec fn has_answer(category: Category, keyboard: Keyboard, spent: [Text]) -> Bool {
-  any word in category.words { is_playable(word, keyboard, spent) }
+  any word: Text { is_accepted(word, category, keyboard, spent) }
 }
 
 // Whether this is an unused answer of the category that's asked for, or its plural, and is free of
@@ -75,11 +75,15 @@ pub spec fn Game.is_listed_answer(self, word: Str) -> Bool {
   @is_answer(word) and @category() is some(category) and category.words.has(word)
 }
 
+pub spec fn Game.has_listed_answer(self) -> Bool {
+  @category() is some(category) and any word in category.words { @is_answer(word) }
+}
+
 pub spec fn Game.asks_what_can_be_answered(self) -> Bool {
   @category() is some(category) and has_answer(category, @keyboard, @spent)
 }
 
-// Whether every word of every category is used or needs a melted key.
+// Whether every word of every category is used or needs a melted key, and its plurals too.
 pub spec fn Game.is_exhausted(self) -> Bool {
   every category in @categories { not has_answer(category, @keyboard, @spent) }
 }
@@ -290,18 +294,26 @@ pub fn Game.pass(edit self) {
   @cube = cube_for(@categories, @asked, @keyboard, @spent)
 }
 
-// Returns the listed words that would be accepted now.
+// Returns the answers that are left, as they're listed. If none can be typed that way, it returns
+// the plurals that can, as CHERRIES can once Y has melted.
 pub fn Game.answers(self) -> List<Text> {
-  claim every word: Text { result.has(word) == @is_listed_answer(word) }
+  claim result.is_empty() == (@asked is none)
+  claim every word in result { @is_answer(word) }
+  claim if @has_listed_answer() {
+    every word: Text { result.has(word) == @is_listed_answer(word) }
+  }
 
   category = @category() else return []
-  playable_words(category, @keyboard, @spent)
+  words = playable_words(category, @keyboard, @spent)
+  if not words.is_empty() { return words }
+  category.words.filter_map(listed => playable_plural(listed, category, @keyboard, @spent))
 }
 
 // Returns one of the answers, or none if the game is over. It's any answer and not the coolest, and
 // it's the same one all through a turn.
 pub fn Game.hint(self) -> Text? {
   claim if result is some(word) { @refusal(word) is none } else { @asked is none }
+  claim if @has_listed_answer() { result is some(word) and @is_listed_answer(word) }
 
   var rng = copy @rng
   rng.choice(@answers())
@@ -329,7 +341,20 @@ fn playable_words(category: Category, keyboard: Keyboard, spent: [Text]) -> List
   category.words.filter(word => can_play(word, keyboard, spent))
 }
 
-// Returns the key that gets the cube when this category is called.
+// Returns a plural that would be accepted for this listed answer, if there is one.
+fn playable_plural(listed: Str, category: Category, keyboard: Keyboard, spent: [Text]) -> Text? {
+  if spent.has(listed) { return none }
+  category.plurals_of(listed).first_where(word => can_play(word, keyboard, spent))
+}
+
+fn can_answer(category: Category, keyboard: Keyboard, spent: [Text]) -> Bool {
+  claim result == has_answer(category, keyboard, spent)
+
+  category.words.any(word => can_play(word, keyboard, spent))
+    or category.words.any(listed => playable_plural(listed, category, keyboard, spent) is not none)
+}
+
+// Returns the key that gets the cube when this category is called. Plurals have no say in it.
 fn cube_for(categories: [Category], asked: Size?, keyboard: Keyboard, spent: [Text]) -> Letter? {
   place_cube(playable_words(categories[try asked], keyboard, spent), keyboard)
 }
@@ -346,7 +371,7 @@ fn answerable(categories: [Category], keyboard: Keyboard, spent: [Text]) -> List
 
   var positions = List<Size>()
   for at, category in categories {
-    if category.words.any(word => can_play(word, keyboard, spent)) { positions.push(at) }
+    if can_answer(category, keyboard, spent) { positions.push(at) }
   }
 
   positions

@@ -76,6 +76,31 @@ test "a word may melt a key that it needs, and the game ends when no answer is l
   expect game.play("pear") fails :game_over
 }
 
+test "a plural doesn't keep the game going if it needs lava, is used or isn't taken" {
+  (list, played) = each(
+    ("yyyyy sssss fly", "sssss yyyyy"),
+    ("yyyyy fly", "fly yyyyy"),
+    ("yyyyy fly flies", "flies yyyyy"),
+  )
+
+  var game = game_of([list])
+  for word in played.words() { game.play(word) }
+  expect game.category() is none
+
+  country = Category { call: "a country", words: ["yyyyy", "italy"], takes_plurals: false }
+  game = Game.new(Frozen.of([country]), :qwerty, 0)
+  game.play("yyyyy")
+  expect game.category() is none
+}
+
+test "a category that has only a plural left can be passed to" {
+  var game = game_of(["yyyyy ya yb cat", "yyyyy ya yb fly"], each(0..4))
+  game.play("yyyyy")
+  was_plural = game.answers() == ["flies"]
+  game.pass()
+  expect game.answers() == if was_plural { ["cat"] } else { ["flies"] }
+}
+
 test "a game with nothing to ask for is over from the start" {
   expect game_of([]).category() is none and game_of([""]).category() is none
 }

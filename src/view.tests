@@ -1147,3 +1147,28 @@ test "after an answer or its plural, both are used, and neither is advised" {
   expect has_line(screen, "You've used that one. No heat added.") and screen.contains("Score 1")
   expect has_line(screen, "5 answers left")
 }
+
+test "with Y melted, CHERRIES is accepted, but isn't counted or hinted while FIG is left" {
+  var app = app_with("yyyyy cherry berry fig")
+  expect has_line(press(edit app, "yyyyy\r"), "1 answer left") and lava_keys(app) == "y".bytes
+  expect has_line(press(edit app, "\t"), "FIG")
+  expect has_line(press(edit app, "\x15CHERRY\r"), "Y is lava! No heat added.")
+  expect has_line(press(edit app, "\x15CHERRIES\r"), "CHERRIES made it across.")
+}
+
+test "the game goes on while only a plural can be typed, and then that's the hint" {
+  var app = app_with("yyyyy cherry")
+  screen = press(edit app, "yyyyy\r")
+  expect screen.contains("Name a fruit") and has_line(screen, "1 answer left")
+  var given_up = copy app
+  ask(edit given_up)
+  expect has_line(press(edit given_up, "\r"), "For a fruit, you could have said CHERRIES.")
+  expect has_line(press(edit app, "\t"), "CHERRIES")
+  over = press(edit app, "\r")
+  expect has_line(over, "CHERRIES made it across.") and over.contains("No answer is left")
+}
+
+test "a turn that has only plurals has no cube" {
+  var app = app_with("yyyyy jay jelly jerky jimmy")
+  expect has_line(press(edit app, "yyyyy\r"), "3 answers left") and app.shown_cube() is none
+}
