@@ -1,4 +1,5 @@
 import ./categories { built_in }
+import ./plain_words { accepted_words, is_free, plain_plurals }
 
 fn game_of(lists: [Str], seed: Int = 0) -> Game {
   Game.new(
@@ -120,10 +121,12 @@ test "each category has a turn in a round, and none comes twice running" (seed: 
 
 // This looks for answers without any of the game's helpers.
 fn plain_answers(game: Game, category: Category) -> List<Text> {
-  lava = layout.alphabet.filter(key => game.keyboard.heat(key) >= 100)
-  category.words.filter(
-    word => not game.used.has(word) and not lava.any(key => word.bytes.has(key))
-  )
+  lava = lava_in(game)
+  category.words.filter(word => is_free(word, lava, game.used))
+}
+
+fn lava_in(game: Game) -> List<Letter> {
+  layout.alphabet.filter(key => game.keyboard.heat(key) >= 100)
 }
 
 test "a careless player gets a short game, which ends only when nothing can be typed" {
@@ -137,7 +140,7 @@ test "a careless player gets a short game, which ends only when nothing can be t
     expect game.keyboard == preview
   }
 
-  expect built_in.all(category => plain_answers(game, category).is_empty())
+  expect built_in.all(category => accepted_words(category, lava_in(game), game.used).is_empty())
   expect 8 <= game.used.size <= 50
 }
 
@@ -233,4 +236,66 @@ test "a category that's passed has had its turn, and doesn't come twice running"
 
   expect game.used.size <= 7
   for round in calls.chunks(3) { expect Set.of(round).size == 3 }
+}
+
+// Returns an answer, and the ways in which a player might try to make it plural or singular.
+fn guesses(listed: Str) -> List<Text> {
+  stem = listed[..listed.size - 1]
+  [listed, "{listed}s", "{listed}es", "{listed}ss", "{stem}ies", "{stem}ves", stem]
+}
+
+// Plays answers and plurals at random to the end, and checks each turn against a list on paper.
+fn check_plurals(lists: [Category], seed: Int, answers_to_try: Size) {
+  var game = Game.new(Frozen.of(copy lists), :qwerty, seed), rng = random.new(seed)
+  var spent = List<Text>()
+  while game.category() is some(called) {
+    category = copy called
+    lava = lava_in(game)
+    accepted = accepted_words(category, lava, spent)
+    listed = category.words.filter(word => is_free(word, lava, spent))
+    expect Set.of(game.answers())
+      == Set.of(if listed.is_empty() { accepted.keys() } else { listed })
+    expect game.cube == place_cube(listed, game.keyboard)
+
+    var tried = copy category.words
+    rng.shuffle(edit tried)
+    for guess in tried.first_items(answers_to_try).flat_map(word => guesses(word)) + spent {
+      expect (game.refusal(guess) is none) == accepted.has(guess)
+    }
+
+    word = rng.choice(accepted.keys()) else panic("it can't be answered")
+    (before, preview) = (game.keyboard, game.preview(word))
+    game.play(word)
+    expect game.keyboard == before.after(word) and game.keyboard == preview
+    spent.append([word, accepted[word]])
+    expect game.used.last() == some(word) and game.score == spent.size / 2
+  }
+
+  expect lists.all(category => accepted_words(category, lava_in(game), spent).is_empty())
+}
+
+test "all through a game with plurals, what's accepted and counted agrees with a list on paper" {
+  check_plurals(built_in, each(0..3), answers_to_try: 3)
+}
+
+test "so it does where the lists and their plurals overlap, and Y melts" (seed: Int) {
+  lists: List<Category> = [
+    Category { call: "a tool", words: ["ax", "axe", "jimmy", "jimmie", "yyyyy", "hook", "hooks"] },
+    Category { call: "an animal", words: ["fly", "axes", "yyyyy", "dodo", "hook", "jay", "bunny"] },
+    Category {
+      call: "a country",
+      words: ["flies", "chad", "yyyyy", "italy"],
+      takes_plurals: false,
+    },
+  ]
+
+  check_plurals(lists, seed, answers_to_try: 7)
+}
+
+test "every built-in answer has the plurals that README.md gives it" {
+  for category in built_in {
+    for word in category.words {
+      expect category.plurals_of(word) == plain_plurals(category, word)
+    }
+  }
 }

@@ -4,6 +4,7 @@ import unicode
 import extra/tui { Frame }
 import ./categories { Category, built_in }
 import ./cells { styles_of }
+import ./plain_words { accepted_words }
 import ./real_keyboards
 
 // Returns a game with one category.
@@ -354,13 +355,14 @@ test "another game starts cold, with every word back, and the best score is kept
   expect press(edit app, " \t\r\t\r ").contains("Best 2   Score 0")
 }
 
-type Stroke = banana | papaya | fig | letter | erase | enter | tab | escape | space
+type Stroke = banana | papaya | fig | letter | plural | erase | enter | tab | escape | space
 
 table keys_of(stroke: Stroke) -> Str {
   :banana => "banana\r"
   :papaya => "papaya\r"
   :fig    => "fig"
   :letter => "a"
+  :plural => "s"
   :erase  => "\x15"
   :enter  => "\r"
   :tab    => "\t"
@@ -390,8 +392,12 @@ data Tally {
 // The heat has a model of its own, so this one is told which keys are lava.
 fn Tally.answers(self, lava: [Letter]) -> List<Str> {
   ["banana", "papaya", "pear", "fig"].filter(word => {
-    not @used.has(word) and not lava.any(key => word.bytes.has(key))
+    not @used.has(word) and not @used.has("{word}s") and not lava.any(key => word.bytes.has(key))
   })
+}
+
+fn Tally.accepts_draft(self, lava: [Letter]) -> Bool {
+  @answers(lava).any(word => @draft == word or (@draft == "{word}s" and not lava.has('s')))
 }
 
 // Takes one key, given the lava before it and the draft after it, which is how it learns a hint.
@@ -405,7 +411,7 @@ fn Tally.follow(edit self, key: u8, lava: [Letter], new_draft: Str) {
       @hint = @draft
       expect @answers(lava).has(@draft)
     }
-    (:playing, '\r') if @answers(lava).has(@draft) => {
+    (:playing, '\r') if @accepts_draft(lava) => {
       @used.push(replace(edit @draft, ""))
       if @hint.take() is none { @score += 1 }
     }
@@ -459,6 +465,7 @@ test "the tally agrees through ties, records, and a hint that outlasts a refusal
       "fig\r\x1b\r fig\r\x1b\r fig\rpear\r\x1b\r \x1b\r ",
       "\tx\r\x1b\x1b\x7f\t\x17fig\rpearr\x08\r",
       "banana\rpapaya\rpear\r\x15fig\r\r\t pear\r",
+      "figs\rfig\r\x15pear\rpears\r\x15\tss\r\x7f\r",
     )
   )
 }
@@ -916,10 +923,7 @@ test "late in a game, a pass is refused if no other category can be answered" {
 }
 
 fn has_typable_word(app: App, category: Category) -> Bool {
-  lava = lava_keys(app)
-  category.words.any(
-    word => not app.game.used.has(word) and not lava.any(key => word.bytes.has(key))
-  )
+  not accepted_words(category, lava_keys(app), app.game.used).is_empty()
 }
 
 test "a window of 18 rows has room for ice" {
