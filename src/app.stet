@@ -136,6 +136,7 @@ pub fn App.ask_for_hint(edit self) {
 
   // There's always a hint, and Enter would accept it.
   claim @phase is :playing and @game.is_answer(@draft) and @game.has_taken_hint
+  claim if (old @game).has_listed_answer() { @game.is_listed_answer(@draft) }
   claim never panics
 
   @draft = @game.take_hint() else return

@@ -4,6 +4,7 @@ import ./categories { Category }
 import ./ice { Ice, max_ice, place_cube }
 import ./keyboard { Keyboard, melting_point }
 import ./layout { Layout, Letter }
+import ./plural { is_plural }
 
 pub type Game {
   categories: Frozen<List<Category>>,
@@ -233,6 +234,13 @@ pub fn Game.play(edit self, word: Str) {
       category.spells(word, listed) and not (old @spent).has(listed) and every other: Text {
         @spent.has(other) == ((old @spent).has(other) or other == word or other == listed)
       }
+    }
+  }
+
+  // Nothing gets through but a listed word, or its plural where the category takes them.
+  claim if succeeds {
+    (old self).category() is some(category) and any listed in category.words {
+      word == listed or (category.takes_plurals and is_plural(word, listed))
     }
   }
 

@@ -90,6 +90,11 @@ fn handle(edit app: App, event: Event) -> Bool {
         == (old app).game.score + (if (old app).game.has_taken_hint { 0 } else { 1 })
   }
 
+  // That heat comes from the letters that were typed, even if the answer is listed another way.
+  claim if is_turn {
+    app.game.keyboard == (old app).game.keyboard.after((old app).draft)
+  }
+
   // At "Use an ice cube?", a letter cools its key for one cube, unless that's melted or cold.
   claim if is_cooling and letter is some(chosen) { app.game.has_cooled(chosen, (old app).game) }
 
@@ -128,6 +133,11 @@ fn handle(edit app: App, event: Event) -> Bool {
     app.game.is_answer(app.draft) and app.game.has_taken_hint
   } else {
     (old app).game.has_taken_hint or not app.game.has_taken_hint
+  }
+
+  // It types a listed spelling whenever one would be accepted.
+  claim if is_in_play and event is :key(:tab, _) and (old app).game.has_listed_answer() {
+    app.game.is_listed_answer(app.draft)
   }
 
   // Within a game, no key brings back one that has melted.
