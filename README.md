@@ -44,6 +44,28 @@ Nothing heats up until a word is accepted, and there's no clock. Each accepted w
 The game ends when no category has an unused answer that you can type. There are 14 categories and
 about 2,900 answers, in src/words/.
 
+## Plurals
+The regular plural of a listed answer is accepted, in every category but the countries.
+
+| The listed word ends in | Its plural | As in |
+|-|-|-|
+| A Y that doesn't follow A, E, I, O or U | Has IES in place of the Y | CHERRIES, but MONKEYS |
+| S, X, Z, CH or SH | Adds ES | FOXES, PEACHES |
+| O | Adds either S or ES | TACOS, POTATOES |
+| Anything else | Adds S | SHOES |
+
+This goes by spelling alone, even where the result is odd, as SHEEPS is. Other plurals, such as MICE
+and WOLVES, are accepted only where they're listed. It doesn't work backward: JEANS is listed, and
+JEAN is refused.
+
+A plural is played as you typed it. Those letters make its heat, and decide whether it wins the cube
+or needs a melted key. It's the same answer as the listed word, so you can play SHOE or SHOES, but
+not both. Where both are listed, as DRUM and DRUMS are, each is an answer of its own.
+
+The number of answers left, the cube's place, Tab and "you could have said" go by the listed
+spellings. But once Y has melted, a category may have nothing left but plurals such as CHERRIES.
+It's still called, with no cube, and then those are what's counted and hinted.
+
 ## Ice
 When a category is called, a cube is placed on one of J, K, Q, V, W, X, Y and Z, and shows as a `*`
 beside the letter. Of those that at least three of the turn's remaining answers use, it takes the
@@ -70,22 +92,25 @@ point.
 ## What's proved
 These hold for any word lists, on all five layouts, whatever keys you press.
 
-- Enter accepts a word exactly when it's in the category, unused and spelled with letters that
-  haven't melted. It scores one point, or none after a hint. No word counts twice in a game.
+- Enter accepts a word exactly when it's unused, is spelled with letters that haven't melted, and is
+  either in the category or, if that takes plurals, the plural of an unused answer by the rule
+  above. It scores one point, or none after a hint.
+- No word counts twice in a game. Playing one uses up that word and the one listed answer that it
+  stands for, and nothing else.
 - A refused word changes nothing in the game, not even the score, and the reason for refusing it is
   true.
 - Only an accepted word, a cube that's spent or a new game changes the heat, the ice, the used
   words, the category or the score. Typing, erasing, a hint, Esc, a paste and waiting don't. Only
   Tab forfeits a point.
 - Until the game is over, the category that's asked for has a word that would be accepted, and Tab
-  types such a word.
+  types such a word. That's a listed spelling whenever one would be accepted.
 - Playing a word and finding a hint can't crash, short of running out of memory. Drawing the screen
   afterward isn't covered.
 - The game is over as soon as no category has such a word, and no sooner unless Enter is the very
   next key after the Esc that asked. Then it stays as it ended until you play again.
 - "Give up this game?" stays up only until the next key. A paste or a click doesn't answer it.
 - The preview's temperatures are the ones that Enter on that word leaves, whether it's accepted or
-  not.
+  not. A plural's heat comes from the letters that you typed.
 - During a game, a melted key never comes back, and a category comes twice running only if no other
   can be answered.
 - A key that a word uses ends the turn at 20° or more, and one that touches it at 4° or more. Any
@@ -115,6 +140,10 @@ Those about heat take "touches" to mean whatever src/layout.stet says.
 - The exact amounts of heat, and so how soon a key melts, against a plain model on every layout.
 - That the screen shows the state faithfully. Whole games compare the preview's numbers and warnings
   with what follows Enter, and random keys compare the score and the messages with a plain tally.
+- That the countries alone take no plurals, that the messages and the list of latest words spell a
+  plural your way, and which answer it uses up if it's the plural of two.
+- That plurals don't swell the number of answers left or move the cube, against a plain list through
+  whole games.
 - Where each turn's cube is shown, the ice in the header, and that a word's message says "+1 ice"
   exactly when it wins a cube, against a plain tally through a whole game on each layout.
 - That a seed gives the same two games as it did before there was ice, if none is spent.
