@@ -90,11 +90,13 @@ You may spend several in a turn, and after a hint. A hint before a pass doesn't 
 point.
 
 ## What's proved
-These hold for any word lists, on all five layouts, whatever keys you press.
+These hold for any word lists, on all five layouts, whatever keys reach the game. Reading the keys
+and drawing the screen aren't proved. As "Playing" says, Esc and the keys that quickly follow it can
+be lost, or be read as another key, even as the Enter that gives up.
 
-- Enter accepts a word exactly when it's unused, is spelled with letters that haven't melted, and is
-  either in the category or, if that takes plurals, the plural of an unused answer by the rule
-  above. It scores one point, or none after a hint.
+- Enter accepts a word exactly when it's unused, needs no melted key and belongs to the category. It
+  belongs if it's listed there, or if the category takes plurals and it's the regular plural of an
+  unused answer. It scores one point, or none after a hint.
 - No word counts twice in a game. Playing one uses up that word and the one listed answer that it
   stands for, and nothing else.
 - A refused word changes nothing in the game, not even the score, and the reason for refusing it is
@@ -104,17 +106,16 @@ These hold for any word lists, on all five layouts, whatever keys you press.
   Tab forfeits a point.
 - Until the game is over, the category that's asked for has a word that would be accepted, and Tab
   types such a word. That's a listed spelling whenever one would be accepted.
-- Playing a word and finding a hint can't crash, short of running out of memory. Drawing the screen
-  afterward isn't covered.
-- The game is over as soon as no category has such a word, and no sooner unless Enter is the very
-  next key after the Esc that asked. Then it stays as it ended until you play again.
-- "Give up this game?" stays up only until the next key. A paste or a click doesn't answer it.
+- Playing a word and finding a hint can't crash, short of running out of memory.
+- The game is over as soon as no category has a word that would be accepted. It ends sooner only if
+  you answer "Give up this game?" with Enter. Then it stays as it ended until you play again.
+- Only Esc asks "Give up this game?", and the very next key answers it. A paste or a click doesn't.
 - The preview's temperatures are the ones that Enter on that word leaves, whether it's accepted or
   not. A plural's heat comes from the letters that you typed.
 - During a game, a melted key never comes back, and a category comes twice running only if no other
   can be answered.
-- A key that a word uses ends the turn at 20° or more, and one that touches it at 4° or more. Any
-  other key doesn't melt, and if it's warm it cools, unless a hotter key is beside it.
+- A key that an accepted word uses ends the turn at 20° or more, and one that touches it at 4° or
+  more. No other key melts, and any other warm key cools unless a hotter one is beside it.
 - A new game starts cold, with no words used, no points and no ice. The best score is the highest
   reached.
 - A cube that's on show can be won by an answer of this turn. Enter wins one cube exactly when the
@@ -125,9 +126,10 @@ These hold for any word lists, on all five layouts, whatever keys you press.
   category that was passed.
 - At "Use an ice cube?", a letter whose key is neither lava nor at 0° takes 50° off it, to no less
   than 0°, for one cube. Nothing else in the game changes, and your word stays.
-- There, Space passes exactly when another category can be answered. That costs one cube, is a turn
-  with no word, leaves the score and the used words alone, lifts a hint's cost and calls another
-  category. Any other key ends the question, and leaves the game and your word as they were.
+- At that question, Space passes exactly when another category can be answered. A pass costs one
+  cube, counts as a turn with no word and calls another category. The score and the used words stay
+  as they were, and a hint before it doesn't cost the next turn's point.
+- A key that neither cools nor passes ends that question, and leaves the game and your word alone.
 - Spending ice never melts a key, brings one back or ends the game.
 
 The proofs start at the event that the terminal library hands to `handle` in src/view.stet. They end
