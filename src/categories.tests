@@ -1,4 +1,5 @@
 import ./app { App }
+import ./everyday_words { everyday_answers }
 
 test "every answer is two or more plain letters, and is listed once in its category" {
   for category in built_in {
@@ -64,6 +65,10 @@ test "short names and full names are answers of their own" {
   expect refused("a country", countries) == []
   expect refused("something in a home", "TV") == []
   expect refused("a dish or a snack", "French fries") == []
+}
+
+test "everyday answers score" {
+  for call, names in everyday_answers { expect refused(call, names) == [] }
 }
 
 test "every member of the United Nations is a country, spelled as an atlas has it" {

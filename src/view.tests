@@ -1176,3 +1176,27 @@ test "a turn that has only plurals has no cube" {
   var app = app_with("yyyyy jay jelly jerky jimmy")
   expect has_line(press(edit app, "yyyyy\r"), "3 answers left") and app.shown_cube() is none
 }
+
+test "an everyday answer is counted, and it or its plural scores" {
+  (seed, call, count, words) = each(
+    (0, "a job", "264 answers left. Step on Z", "police officer,flight attendant,truck drivers"),
+    (1, "a tree", "191 answers left. Step on X", "CHIVES,TARRAGON,MARJORAM,palm tree"),
+    (23, "a dish or a snack", "265 answers left", "APPLE"),
+    (9, "an animal", "401 answers left. Step on J", "killer whale"),
+    (105, "something in a home", "201 answers left", "living room"),
+  )
+
+  for word in words.split(',') {
+    var app = seeded(seed)
+    first = press(edit app, "")
+    expect press(edit app, "{word}\r").contains("Score 1")
+    expect first.contains("Name {call}") and first.contains(" {count}")
+  }
+}
+
+test "POLICE OFFICER and APPLE heat their keys" {
+  var job = seeded(0), snack = seeded(23)
+  screen = press(edit job, "police officer\r")
+  expect shown_heat(screen, 'o') == 56 and shown_heat(screen, 'f') == 52
+  expect shown_heat(press(edit snack, "APPLE\r"), 'p') == 44
+}
