@@ -148,7 +148,8 @@ Those about heat take "touches" to mean whatever src/layout.stet says.
   whole games.
 - Where each turn's cube is shown, the ice in the header, and that a word's message says "+1 ice"
   exactly when it wins a cube, against a plain tally through a whole game on each layout.
-- That a seed gives the same two games as it did before there was ice, if none is spent.
+- That a seed gives the same two games as it did before there was ice, if none is spent and the
+  lists are the same.
 - That a key has the color of the heat that the word would leave, and that its letter and number
   stand out from it by 3 to 1 or more, for every heat. That's in true color. The colors of lava and
   of the messages, and what a terminal with fewer colors shows, aren't checked.

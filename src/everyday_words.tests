@@ -1,4 +1,5 @@
 // The everyday answers that the owner asked for, by category, as a player would type them.
+import ./categories { Category, built_in }
 
 pub const everyday_answers: Map<Text, Text> = Map.of_pairs([
   (
@@ -13,3 +14,12 @@ pub const everyday_answers: Map<Text, Text> = Map.of_pairs([
   ("something in a home", "bathroom, bedroom, garage, kitchen, living room"),
   ("an animal", "bald eagle, grizzly bear, killer whale, sea turtle"),
 ])
+
+// Returns the lists without those answers. A seed's hints and cubes depend on the lists, and some
+// tests' games were worked out for these.
+pub fn shorter_lists() -> List<Category> {
+  built_in.map(category => {
+    added = (everyday_answers.get(category.call) else "").replace(" ", "")
+    Category { ..category, words: category.words.filter(word => not added.split(',').has(word)) }
+  })
+}

@@ -1,4 +1,5 @@
 import ./categories { built_in }
+import ./everyday_words { shorter_lists }
 import ./plain_words { accepted_words, is_free, plain_plurals }
 
 fn game_of(lists: [Str], seed: Int = 0) -> Game {
@@ -207,7 +208,7 @@ fn record_of(take game: Game) -> Text {
 
 // These were recorded before there was any ice.
 test "if no ice is spent, a seed gives the game that it always did" {
-  game = Game.new(Frozen.of(built_in), :qwerty, 4)
+  game = Game.new(Frozen.of(shorter_lists()), :qwerty, 4)
   expect record_of(game) == """
     teal wrench washer zeppelin sari zoologist roti zucchini fly vanuatu ulna wushu maracas tv lynx
     7

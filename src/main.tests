@@ -36,8 +36,8 @@ test "Ctrl-C leaves at the give-up question too" {
 
 test "Ctrl-C leaves at the ice question too" {
   run_as_written()
-  Env.arguments = ["--seed", "3"]
-  Stdin.after(1s, "jasmine\r*")
+  Env.arguments = ["--seed", "58"]
+  Stdin.after(1s, "keys\r*")
   Stdin.after(2s, "\x03")
   expect main() == 130 and Stdout.out.contains("Use an ice cube?")
 }

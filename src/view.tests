@@ -4,6 +4,7 @@ import unicode
 import extra/tui { Frame }
 import ./categories { Category, built_in }
 import ./cells { styles_of }
+import ./everyday_words { shorter_lists }
 import ./plain_words { accepted_words }
 import ./real_keyboards
 
@@ -682,8 +683,11 @@ fn cubes_on(screen: Str) -> Text {
   keys.map(key => "{capital(key)}").join("")
 }
 
+// Returns a game that calls a tree, a flower or an herb, with a cube on J.
+fn with_cube_on_j() -> App { App.new(Frozen.of(shorter_lists()), :qwerty, 3) }
+
 test "a cube shows on one key, and the count says to step on it" {
-  var app = seeded(3)
+  var app = with_cube_on_j()
   screen = press(edit app, "")
   expect cubes_on(screen) == "J" and has_line(screen, "182 answers left. Step on J for ice.")
   expect press(edit app, "jjj").contains("▐*J••☻▌")
@@ -697,7 +701,7 @@ test "a turn with no rare letter to spare has no cube" {
 }
 
 test "a hint hides the cube for the rest of its turn" {
-  var app = seeded(3)
+  var app = with_cube_on_j()
   for keys in ["\t", "\x15JASMINE"] {
     screen = press(edit app, keys)
     expect not screen.contains("*") and not screen.contains("ice")
@@ -709,13 +713,13 @@ test "a hint hides the cube for the rest of its turn" {
 }
 
 test "the cube stays at the give-up question, and isn't on the final screen" {
-  var app = seeded(3)
+  var app = with_cube_on_j()
   expect cubes_on(press(edit app, "\x1b")) == "J"
   expect not press(edit app, "\r").contains("*")
 }
 
 test "a word wins the cube only if it steps on it, and says so before and after" {
-  var missed = seeded(3), won = seeded(3)
+  var missed = with_cube_on_j(), won = with_cube_on_j()
   expect press(edit missed, "").contains("Ice 0   Score 0")
   expect has_line(press(edit missed, "OAK"), "Safe. Press Enter to run.")
   expect press(edit missed, "\r").contains("Ice 0   Score 1")
@@ -725,7 +729,7 @@ test "a word wins the cube only if it steps on it, and says so before and after"
 }
 
 test "a refused word wins nothing, though it steps on the cube" {
-  var app = seeded(3)
+  var app = with_cube_on_j()
   for keys in ["JASMINEES", "\r"] {
     screen = press(edit app, keys)
     expect not screen.contains("+1 ice") and screen.contains("Ice 0") and cubes_on(screen) == "J"
@@ -760,9 +764,9 @@ test "with three cubes in hand, none is on show and none is won" {
   expect press(edit app, "\r").contains("Ice 3   Score 4")
 }
 
-// Returns `--seed 3` once it has won a cube. A job is called, with a cube on V.
+// Returns a game in which JASMINE has won a cube. A job is called, with a cube on V.
 fn with_one_cube() -> App {
-  var app = seeded(3)
+  var app = with_cube_on_j()
   _ = press(edit app, "JASMINE\r")
   app
 }
