@@ -1095,22 +1095,24 @@ test "a regular plural scores" {
   }
 }
 
-test "a plural that's misspelled, irregular or of another category costs nothing" {
+test "a plural that's misspelled, made up or of another category costs nothing" {
   (seed, word) = each(
     (6, "PEACHS"),
     (6, "GRAPEES"),
     (6, "SHOES"),
     (9, "MONKIES"),
     (9, "FOXS"),
-    (9, "MICE"),
-    (9, "WOLVES"),
+    (9, "MONGEESE"),
+    (9, "HUMEN"),
+    (9, "GIRAFVES"),
+    (9, "KNIVES"),
   )
 
   var app = seeded(seed)
   screen = press(edit app, "{word}\r")
   expect screen.contains(if seed == 6 { "Name a fruit" } else { "Name an animal" })
   expect screen.contains("That's not on my list.") and screen.contains("Score 0")
-  expect screen.count(" 0° ") == 26
+  expect screen.contains("No heat added.") and screen.count(" 0° ") == 26
 }
 
 test "a plural wins the cube only by the letters that were typed" {
@@ -1203,4 +1205,40 @@ test "POLICE OFFICER and APPLE heat their keys" {
   screen = press(edit job, "police officer\r")
   expect shown_heat(screen, 'o') == 56 and shown_heat(screen, 'f') == 52
   expect shown_heat(press(edit snack, "APPLE\r"), 'p') == 44
+}
+
+test "WOLVES heats its own letters, and not the F of WOLF" {
+  var app = seeded(9)
+  typed = press(edit app, "WOLVES")
+  expect typed.contains(" 0→20") and shown_heat(typed, 'v') == 20 and shown_heat(typed, 'f') == 4
+  screen = press(edit app, "\r")
+  expect has_line(screen, "WOLVES made it across.") and screen.contains("Score 1")
+  expect has_line(screen, "wolves")
+}
+
+test "an irregular plural scores, and so does the regular spelling" {
+  (seed, words) = each((0, "FIREMEN MIDWIVES FIREMANS"), (1, "CACTI"), (9, "GEESE OXEN WOLFS"))
+  for word in words.words() {
+    var app = seeded(seed)
+    expect press(edit app, "{word}\r").contains("Score 1")
+  }
+}
+
+test "KNIVES in a home uses up KNIFE as a tool, however it's spelled, but not PENKNIFE" {
+  var app = seeded(105)
+  tool = press(edit app, "KNIVES\r")
+  expect tool.contains("Score 1") and tool.contains("Name a tool")
+  for word in ["KNIFE", "KNIFES", "KNIVES"] {
+    expect has_line(press(edit app, "\x15{word}\r"), "You've used that one. No heat added.")
+  }
+
+  expect press(edit app, "\x15PENKNIVES\r").contains("Score 2")
+}
+
+test "with U melted, MICE is accepted and MOUSE isn't" {
+  var app = seeded(115)
+  animal = press(edit app, "MUUMUU\rAUBURN\r")
+  expect animal.contains("Name an animal") and lava_keys(app) == "u".bytes
+  expect has_line(press(edit app, "MOUSE\r"), "U is lava! No heat added.")
+  expect press(edit app, "\x15MICE\r").contains("Score 3")
 }
