@@ -2,12 +2,18 @@
 import ./plural { is_plural, plurals }
 
 // `call` finishes the sentence "Name …".
-pub data Category { call: Text, words: List<Text>, takes_plurals: Bool = true }
+pub data Category {
+  call: Text,
+  words: List<Text>,
+  takes_plurals: Bool = true,
+  // Only a job's final MAN becomes MEN, so there are FIREMEN but no HUMEN.
+  lists_jobs: Bool = false,
+}
 
 // Whether this word is a way to give that listed answer. A word that's listed is only ever itself.
 pub spec fn Category.spells(self, word: Str, listed: Str) -> Bool {
   @words.has(listed)
-    and if @words.has(word) { word == listed } else { @takes_plurals and is_plural(word, listed) }
+    and if @words.has(word) { word == listed } else { @takes_plurals and is_plural(word, listed, @lists_jobs) }
 }
 
 // Returns the listed answers that a word can stand for. AXES stands for both AX and AXE.
@@ -20,7 +26,7 @@ pub fn Category.meanings(self, word: Str) -> List<Text> {
 
 // Returns the plurals that this category takes for one of its answers.
 pub fn Category.plurals_of(self, listed: Str) -> List<Text> {
-  if @takes_plurals { plurals(listed) } else { [] }
+  if @takes_plurals { plurals(listed, @lists_jobs) } else { [] }
 }
 
 const animals: [u8] = embed "words/animals.txt"
@@ -47,7 +53,7 @@ pub const built_in: List<Category> = [
   from_file("a dish or a snack", food),
   from_file("something in a home", household),
   from_file("a musical instrument", instruments),
-  from_file("a job", jobs),
+  Category { ..from_file("a job", jobs), lists_jobs: true },
   from_file("a tree, a flower or an herb", plants),
   from_file("a fruit or a vegetable", produce),
   from_file("a sport or a game", sports),

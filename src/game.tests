@@ -239,10 +239,25 @@ test "a category that's passed has had its turn, and doesn't come twice running"
   for round in calls.chunks(3) { expect Set.of(round).size == 3 }
 }
 
+// Endings that English changes in some words, whether or not the game takes the result.
+const irregular_endings = [
+  ("f", "ves"),
+  ("fe", "ves"),
+  ("man", "men"),
+  ("ouse", "ice"),
+  ("oose", "eese"),
+  ("ox", "oxen"),
+  ("us", "i"),
+  ("a", "ae"),
+  ("oot", "eet"),
+  ("ooth", "eeth"),
+]
+
 // Returns an answer, and the ways in which a player might try to make it plural or singular.
 fn guesses(listed: Str) -> List<Text> {
   stem = listed[..listed.size - 1]
-  [listed, "{listed}s", "{listed}es", "{listed}ss", "{stem}ies", "{stem}ves", stem]
+  irregular = irregular_endings.filter_map(((one, many)) => "{try listed.strip_suffix(one)}{many}")
+  irregular + [listed, "{listed}s", "{listed}es", "{listed}ss", "{stem}ies", "{stem}ves", stem]
 }
 
 // Plays answers and plurals at random to the end, and checks each turn against a list on paper.
@@ -288,6 +303,22 @@ test "so it does where the lists and their plurals overlap, and Y melts" (seed: 
       words: ["flies", "chad", "yyyyy", "italy"],
       takes_plurals: false,
     },
+  ]
+
+  check_plurals(lists, seed, answers_to_try: 7)
+}
+
+test "so it does with irregular plurals, as the keys of their singulars melt" (seed: Int) {
+  lists: List<Category> = [
+    Category {
+      call: "a tool",
+      words: ["fffff", "knife", "penknife", "fife", "mice", "foot", "feet"],
+    },
+    Category {
+      call: "an animal",
+      words: ["uuuuu", "mouse", "grouse", "calf", "ox", "fox", "yeoman"],
+    },
+    Category { call: "a job", words: ["aaaaa", "yeoman", "midwife", "chef"], lists_jobs: true },
   ]
 
   check_plurals(lists, seed, answers_to_try: 7)

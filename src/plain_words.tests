@@ -2,8 +2,26 @@
 import ./categories { Category }
 import ./layout { Letter }
 
+const named_plurals = """
+  calf:calves wolf:wolves scarf:scarves shelf:shelves bookshelf:bookshelves meatloaf:meatloaves
+  midwife:midwives mouse:mice dormouse:dormice louse:lice goose:geese ox:oxen muskox:muskoxen
+  cactus:cacti vertebra:vertebrae
+  """
+
 pub fn plain_plurals(category: Category, word: Str) -> List<Text> {
   if category.call == "a country" { return [] }
+  var all = regular_plurals(word)
+  for pair in named_plurals.words() {
+    (one, many) = pair.cut(':')
+    if word == one { all.push(many else panic("it has no colon")) }
+  }
+
+  if word.ends_with("knife") { all.push("{word[..word.size - 2]}ves") }
+  if category.call == "a job" and word.ends_with("man") { all.push("{word[..word.size - 2]}en") }
+  all
+}
+
+fn regular_plurals(word: Str) -> List<Text> {
   if ["ay", "ey", "iy", "oy", "uy"].any(end => word.ends_with(end)) { return ["{word}s"] }
   if word.ends_with("y") { return ["{word[..word.size - 1]}ies"] }
   if ["s", "x", "z", "ch", "sh"].any(end => word.ends_with(end)) { return ["{word}es"] }

@@ -1,8 +1,8 @@
 // Regular plurals, which go by spelling alone.
 
 // Returns a word's plurals. Only one that ends in O has two.
-pub fn plurals(word: Str) -> List<Text> {
-  claim every other: Text { result.has(other) == is_plural(other, word) }
+pub fn plurals(word: Str, is_job: Bool = false) -> List<Text> {
+  claim every other: Text { result.has(other) == is_plural(other, word, is_job) }
 
   if word.strip_suffix("y") is some(stem) and not ends_in_vowel(stem) { return [stem + "ies"] }
   if ends_in_hiss(word) { return [word + "es"] }
@@ -16,7 +16,14 @@ fn ends_in_hiss(word: Str) -> Bool {
 }
 
 // This is README.md's rule. It shares nothing with the code, so that one slip can't change both.
-pub spec fn is_plural(word: Str, singular: Str) -> Bool {
+pub spec fn is_plural(word: Str, singular: Str, is_job: Bool) -> Bool {
+  is_regular_plural(word, singular)
+    or is_named_plural(word, singular)
+    or has_new_ending(word, singular, "knife", "knives")
+    or (is_job and has_new_ending(word, singular, "man", "men"))
+}
+
+spec fn is_regular_plural(word: Str, singular: Str) -> Bool {
   (typed, one) = (word.bytes, singular.bytes)
   match (one.get(one.size - 2), one.last()) {
     (some('a' | 'e' | 'i' | 'o' | 'u'), some('y')) => typed == one + ['s']
@@ -25,4 +32,27 @@ pub spec fn is_plural(word: Str, singular: Str) -> Bool {
     (_, some('o')) => typed == one + ['s'] or typed == one + ['e', 's']
     else => typed == one + ['s']
   }
+}
+
+spec fn is_named_plural(word: Str, singular: Str) -> Bool {
+  (singular, word) is ("calf", "calves")
+    | ("wolf", "wolves")
+    | ("scarf", "scarves")
+    | ("shelf", "shelves")
+    | ("bookshelf", "bookshelves")
+    | ("meatloaf", "meatloaves")
+    | ("midwife", "midwives")
+    | ("mouse", "mice")
+    | ("dormouse", "dormice")
+    | ("louse", "lice")
+    | ("goose", "geese")
+    | ("ox", "oxen")
+    | ("muskox", "muskoxen")
+    | ("cactus", "cacti")
+    | ("vertebra", "vertebrae")
+}
+
+spec fn has_new_ending(typed: [u8], one: [u8], ending: [u8], new_ending: [u8]) -> Bool {
+  stem = one.size - ending.size
+  stem >= 0 and one[stem..] == ending and typed == one[..stem] + new_ending
 }
