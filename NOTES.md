@@ -33,13 +33,13 @@
     was passed.
 12. Spending ice never melts a key, brings one back, or ends my game.
 13. A plural heats the keys that I typed, exactly as its preview showed.
-14. A word that's neither listed in the category nor a regular plural that it takes is refused, and
-    costs me nothing.
+14. A word that's neither listed in the category nor a plural that it takes is refused, and costs me
+    nothing.
 
 ## Other rules
 - Case, spaces and hyphens don't matter: "Polar bear" is POLARBEAR. A paste is ignored.
-- A word has to be spelled as it's listed or, except for a country, as its regular plural. If
-  dropping a final S would make it an answer, the refusal says so.
+- A word has to be spelled as it's listed or, except for a country, as a plural that README.md
+  gives. If dropping a final S would make it an answer, the refusal says so.
 - A plural of two listed answers, as AXES is of AX and AXE, spends just one: the first in the list
   that's unused.
 - A plural is spent as I typed it too. After HEARTS as a part of the body, HEARTS is used as a game.

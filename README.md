@@ -54,17 +54,25 @@ The regular plural of a listed answer is accepted, in every category but the cou
 | O | Adds either S or ES | TACOS, POTATOES |
 | Anything else | Adds S | SHOES |
 
-This goes by spelling alone, even where the result is odd, as SHEEPS is. Other plurals, such as MICE
-and WOLVES, are accepted only where they're listed. It doesn't work backward: JEANS is listed, and
-JEAN is refused.
+This goes by spelling alone, even where the result is odd, as SHEEPS and WOLFS are. These irregular
+plurals are accepted too, wherever the singular is listed:
+
+- CALVES, WOLVES, SCARVES, SHELVES, BOOKSHELVES, MEATLOAVES and MIDWIVES.
+- MICE, DORMICE, LICE, GEESE, OXEN, MUSKOXEN, CACTI and VERTEBRAE.
+- KNIVES in place of a final KNIFE, as in PENKNIVES.
+- For a job, MEN in place of a final MAN, as in FIREMEN.
+
+Other irregular plurals are refused unless they're listed, as FEET and TEETH are. No rule works
+backward: JEANS is listed, and JEAN is refused.
 
 A plural is played as you typed it. Those letters make its heat, and decide whether it wins the cube
 or needs a melted key. It's the same answer as the listed word, so you can play SHOE or SHOES, but
-not both. Where both are listed, as DRUM and DRUMS are, each is an answer of its own.
+not both, and just one of WOLF, WOLFS and WOLVES. Where both are listed, as DRUM and DRUMS are, each
+is an answer of its own.
 
 The number of answers left, the cube's place, Tab and "you could have said" go by the listed
-spellings. But once Y has melted, a category may have nothing left but plurals such as CHERRIES.
-It's still called, with no cube, and then those are what's counted and hinted.
+spellings. But a category may have nothing left but plurals, such as CHERRIES once Y has melted, or
+MICE once U has. It's still called, with no cube, and then those are what's counted and hinted.
 
 ## Ice
 When a category is called, a cube is placed on one of J, K, Q, V, W, X, Y and Z, and shows as a `*`
@@ -95,8 +103,8 @@ and drawing the screen aren't proved. As "Playing" says, Esc and the keys that q
 be lost, or be read as another key, even as the Enter that gives up.
 
 - Enter accepts a word exactly when it's unused, needs no melted key and belongs to the category. It
-  belongs if it's listed there, or if the category takes plurals and it's the regular plural of an
-  unused answer. It scores one point, or none after a hint.
+  belongs if it's listed there, or if the category takes plurals and it's a plural of an unused
+  answer, by the rules above. It scores one point, or none after a hint.
 - No word counts twice in a game. Playing one uses up that word and the one listed answer that it
   stands for, and nothing else.
 - A refused word changes nothing in the game, not even the score, and the reason for refusing it is
@@ -142,8 +150,9 @@ Those about heat take "touches" to mean whatever src/layout.stet says.
 - The exact amounts of heat, and so how soon a key melts, against a plain model on every layout.
 - That the screen shows the state faithfully. Whole games compare the preview's numbers and warnings
   with what follows Enter, and random keys compare the score and the messages with a plain tally.
-- That the countries alone take no plurals, that the messages and the list of latest words spell a
-  plural your way, and which answer it uses up if it's the plural of two.
+- That the countries alone take no plurals, and the jobs alone take MEN for MAN.
+- That the messages and the list of latest words spell a plural your way, and which answer it uses
+  up if it's the plural of two.
 - That plurals don't swell the number of answers left or move the cube, against a plain list through
   whole games.
 - Where each turn's cube is shown, the ice in the header, and that a word's message says "+1 ice"

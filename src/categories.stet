@@ -13,7 +13,11 @@ pub data Category {
 // Whether this word is a way to give that listed answer. A word that's listed is only ever itself.
 pub spec fn Category.spells(self, word: Str, listed: Str) -> Bool {
   @words.has(listed)
-    and if @words.has(word) { word == listed } else { @takes_plurals and is_plural(word, listed, @lists_jobs) }
+    and if @words.has(word) {
+      word == listed
+    } else {
+      @takes_plurals and is_plural(word, listed, @lists_jobs)
+    }
 }
 
 // Returns the listed answers that a word can stand for. AXES stands for both AX and AXE.

@@ -52,6 +52,14 @@ test "a plural that's listed is an answer of its own" {
   expect game.score == 2 and game.answers() == ["harp"]
 }
 
+test "FEET and TEETH are answers of their own, and CALVES isn't" {
+  body = built_in.filter(category => category.call == "a part of the body")
+  var game = Game.new(Frozen.of(body), :qwerty, 0)
+  for word in each("foot feet calves", "teeth tooth calf").words() { game.play(word) }
+  expect game.play(each("calf", "calfs", "calves")) fails :already_used
+  expect game.score == 3
+}
+
 test "a plural of two answers spends the first that's unused, and counts once" {
   var fresh = game_of(["ax axe saw"]), after_ax = copy fresh
   fresh.play("axes")

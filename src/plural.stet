@@ -1,9 +1,38 @@
-// Regular plurals, which go by spelling alone.
+// How plurals are spelled: the regular ones, and the few irregular ones that the game takes.
 
-// Returns a word's plurals. Only one that ends in O has two.
+// Returns a word's plurals. One that has an irregular plural keeps its regular one too.
 pub fn plurals(word: Str, is_job: Bool = false) -> List<Text> {
   claim every other: Text { result.has(other) == is_plural(other, word, is_job) }
 
+  var all = regular_plurals(word)
+  if irregular_plural(word) is some(irregular) { all.push(irregular) }
+  if word.strip_suffix("knife") is some(stem) { all.push(stem + "knives") }
+  if is_job and word.strip_suffix("man") is some(stem) { all.push(stem + "men") }
+  all
+}
+
+// These go by the whole word, so MONGOOSE and FOX have none.
+table irregular_plural(word: Str) -> Str? {
+  "bookshelf" => "bookshelves"
+  "cactus"    => "cacti"
+  "calf"      => "calves"
+  "dormouse"  => "dormice"
+  "goose"     => "geese"
+  "louse"     => "lice"
+  "meatloaf"  => "meatloaves"
+  "midwife"   => "midwives"
+  "mouse"     => "mice"
+  "muskox"    => "muskoxen"
+  "ox"        => "oxen"
+  "scarf"     => "scarves"
+  "shelf"     => "shelves"
+  "vertebra"  => "vertebrae"
+  "wolf"      => "wolves"
+  else        => none
+}
+
+// Only a word that ends in O has two.
+fn regular_plurals(word: Str) -> List<Text> {
   if word.strip_suffix("y") is some(stem) and not ends_in_vowel(stem) { return [stem + "ies"] }
   if ends_in_hiss(word) { return [word + "es"] }
   if word.ends_with("o") { [word + "s", word + "es"] } else { [word + "s"] }

@@ -15,6 +15,17 @@ test "O takes either S or ES" {
 }
 
 test "anything else takes S, however odd that looks" {
-  word = each("shoe", "sheep", "mouse", "wolf", "moth", "thigh", "h", "kiwi", "")
+  word = each("shoe", "sheep", "grouse", "roof", "moth", "thigh", "h", "kiwi", "")
   expect plurals(word) == ["{word}s"]
+}
+
+test "an irregular plural goes by the whole word, and the regular one still counts" {
+  expect plurals("wolf") == ["wolfs", "wolves"] and plurals("mouse") == ["mouses", "mice"]
+  expect plurals("mongoose") == ["mongooses"] and plurals("foot") == ["foots"]
+}
+
+test "any final KNIFE becomes KNIVES, but only a job's final MAN becomes MEN" {
+  expect plurals("penknife", each(false, true)) == ["penknifes", "penknives"]
+  expect plurals("hangman", is_job: true) == ["hangmans", "hangmen"]
+  expect plurals("hangman") == ["hangmans"] and plurals("manager", is_job: true) == ["managers"]
 }

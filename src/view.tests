@@ -1242,3 +1242,12 @@ test "with U melted, MICE is accepted and MOUSE isn't" {
   expect has_line(press(edit app, "MOUSE\r"), "U is lava! No heat added.")
   expect press(edit app, "\x15MICE\r").contains("Score 3")
 }
+
+test "with F melted, WOLVES is counted and hinted only once nothing else is left" {
+  var app = app_with("fffff wolf yak")
+  expect has_line(press(edit app, "fffff\r"), "1 answer left")
+  expect has_line(press(edit app, "\t"), "YAK")
+  expect has_line(press(edit app, "\r"), "1 answer left")
+  expect has_line(press(edit app, "\t"), "WOLVES")
+  expect press(edit app, "\r").contains("No answer is left")
+}
