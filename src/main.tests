@@ -42,6 +42,32 @@ test "Ctrl-C leaves at the ice question too" {
   expect main() == 130 and Stdout.out.contains("Use an ice cube?")
 }
 
+// Each screen, the keys that reach it, and some of its text.
+table Screen       | seed: Str | first_keys: Str | next_keys: Str | text: Str {
+  playing          | "5"       | ""              | ""             | "Name a country"
+  give_up_question | "5"       | "\x1b"          | ""             | "Give up this game?"
+  ice_question     | "58"      | "KEYS\r"        | "*"            | "Use an ice cube?"
+  over             | "5"       | "\x1b"          | "\r"           | "GAME OVER"
+}
+
+// Checks that these keys, sent together, end the program as Ctrl-C does.
+fn check_interrupts(screen: Screen, keys: Str) {
+  Env.arguments = ["--seed", screen.seed]
+  for at, sent in [screen.first_keys, screen.next_keys, keys] {
+    if not sent.is_empty() { Stdin.after(1s * (at + 1), sent) }
+  }
+
+  // If the keys are lost, this ends the run, so that the test fails and doesn't hang.
+  Signals.after(10s, :term)
+  expect main() == 130 and Signals.exit_signal is none and Terminal.mode is :normal
+  expect Stdout.out.contains(screen.text) and not Stdout.out.contains("best score")
+}
+
+test "Ctrl-C leaves on every screen, even straight after Esc" {
+  run_as_written()
+  check_interrupts(each(Screen.all), each("\x03", "\x1b\x03"))
+}
+
 test "the terminal is put back after SIGTERM" {
   run_as_written()  // If the signal were lost, the program would rightly keep running.
   Signals.after(1s, :term)
