@@ -68,6 +68,28 @@ test "Ctrl-C leaves on every screen, even straight after Esc" {
   check_interrupts(each(Screen.all), each("\x03", "\x1b\x03"))
 }
 
+// After Esc, these can begin or continue a special key, a mouse report or a terminal's reply.
+const sequence_keys = "[OM]P_<?1;"
+
+test "Ctrl-C leaves whatever quick keys come between Esc and it, or after it" (
+  screen: Screen,
+  between: List<u8>,
+  after: List<u8>,
+) {
+  run_as_written()
+  (first, last) = (quick_keys(between), quick_keys(after))
+  check_interrupts(screen, "\x1b{first}\x03{last}")
+}
+
+test "Ctrl-C leaves after Esc, a [ and any such key" {
+  run_as_written()
+  check_interrupts(:playing, "\x1b[{each(sequence_keys.char_list())}\x03{each("", "11")}")
+}
+
+fn quick_keys(choices: [u8]) -> Text {
+  choices.map(choice => "{Char(sequence_keys[choice % sequence_keys.size])}").join("")
+}
+
 test "the terminal is put back after SIGTERM" {
   run_as_written()  // If the signal were lost, the program would rightly keep running.
   Signals.after(1s, :term)
