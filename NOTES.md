@@ -35,6 +35,7 @@
 13. A plural heats the keys that I typed, exactly as its preview showed.
 14. A word that's neither listed in the category nor a plural that it takes is refused, and costs me
     nothing.
+15. Ctrl-C leaves on every screen, even straight after Esc.
 
 ## Other rules
 - Case, spaces and hyphens don't matter: "Polar bear" is POLARBEAR. A paste is ignored.
@@ -65,7 +66,8 @@
   turn scores nothing even if another word is played.
 - Temperatures are whole degrees, and never below 0. What spreads and what fades is rounded toward 0.
 - The best score lasts until the program ends, and is printed on quitting. Nothing is saved.
-- Ctrl-C leaves at once, with exit code 130.
+- Ctrl-C leaves at once, with exit code 130 and no score printed. So does Ctrl-Alt-C, which a
+  terminal sends as Esc and Ctrl-C. Ctrl-Z doesn't suspend straight after Esc, nor Ctrl-L redraw.
 - A window that's too small for the whole keyboard shows a request to enlarge it in its place. With
   six rows or fewer, the request replaces the title and the score.
 - A window of 18 or 19 rows leaves out the list of latest words and the blank row above the keyboard.

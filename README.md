@@ -20,6 +20,7 @@ and colemak. With the same seed and the same words, you get the same game.
 | Tab | Types an answer for you, but that turn scores nothing |
 | `*` | Asks what to spend an ice cube on |
 | Esc | Asks whether to give up. On the final screen it quits, and Space plays again |
+| Ctrl-C | Leaves on any screen, even straight after Esc, and prints no score |
 
 These count as the plain letter, in either case: àáâãäå as A, ç as C, èéêë as E, ìíîï as I, ñ as N,
 òóôõöø as O, ùúûü as U, and ýÿ as Y. Any other character outside A to Z is ignored, even a letter
@@ -32,7 +33,7 @@ A terminal sends Esc and quick keys just as it sends one special key, so those k
 Quick means within 50 ms, or up to half a second in tmux. During play, Esc and one quick key look
 like that key with Alt, and a letter, `*`, Enter or Tab is lost. On any screen, Esc, a capital O or a [,
 and what follows are read as one key, which acts in their place. Esc O A is the up arrow, and
-Esc O M is the keypad's Enter, which gives up if the question is showing.
+Esc O M is the keypad's Enter, which gives up if the question is showing. Ctrl-C isn't lost this way.
 
 Nothing heats up until a word is accepted, and there's no clock. Each accepted word is a turn:
 
@@ -118,6 +119,7 @@ be lost, or be read as another key, even as the Enter that gives up.
 - The game is over as soon as no category has a word that would be accepted. It ends sooner only if
   you answer "Give up this game?" with Enter. Then it stays as it ended until you play again.
 - Only Esc asks "Give up this game?", and the very next key answers it. A paste or a click doesn't.
+- On every screen, the key that Esc and a quick Ctrl-C arrive as tells the terminal library to quit.
 - The preview's temperatures are the ones that Enter on that word leaves, whether it's accepted or
   not. A plural's heat comes from the letters that you typed.
 - During a game, a melted key never comes back, and a category comes twice running only if no other
@@ -173,6 +175,8 @@ Those about heat take "touches" to mean whatever src/layout.stet says.
   that follows the answering Esc at once.
 - That categories come in rounds, in a random order, that one which is passed has had its turn, and
   that a turn's hint stays the same.
+- That Ctrl-C ends the program with exit code 130, the terminal put back and no score printed, on
+  every screen, alone or among quick keys after Esc, and that no other quick key leaves a game.
 - `--layout`, `--seed`, the exit codes and the score that's printed on quitting.
 - The form of the lists, one sample from each, and that every member of the United Nations is a
   country. Whether any other word belongs in a list is a matter of judgment.

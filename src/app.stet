@@ -22,6 +22,8 @@ pub type App {
   pub readonly earlier_best: Size? = none,
   pub readonly draft: Text = "",
   pub readonly notice: Notice? = none,
+  // Whether the view quit for a Ctrl-C that the terminal library would have missed.
+  pub readonly is_interrupted: Bool = false,
 }
   // Until the game is over, it asks for something that can be answered.
   claim if @phase is not :over { @game.asks_what_can_be_answered() }
@@ -58,6 +60,8 @@ fn phase_of(current: Game) -> Phase {
 }
 
 pub fn App.best(self) -> Size { max(@earlier_best else 0, @game.score) }
+
+pub fn App.interrupt(edit self) { @is_interrupted = true }
 
 pub fn App.ask_to_give_up(edit self) {
   proved require @phase is :playing

@@ -32,7 +32,7 @@ fn run_on_screen(edit app: App) -> ui.Ending {
 
   // If a signal stopped the program, it exits by that signal once main has returned.
   if received is some(signal) { Signals.exit_with_signal(signal) }
-  ending
+  if app.is_interrupted { :interrupted } else { ending }
 }
 
 fn main() -> u8 {

@@ -7,6 +7,7 @@ import ./game { IceRefusal, Refusal }
 import ./ice { max_ice }
 import ./layout { Letter, alphabet, capital }
 
+const ctrl_c: u8 = 0x03
 const lava_beat = 200ms
 const trail_words = 5
 const prompt_rows = 5  // The last is always blank.
@@ -172,6 +173,14 @@ fn handle(edit app: App, event: Event) -> Bool {
   // A paste or a click changes nothing.
   claim if not is_press { identical(app, old app) }
 
+  // On every screen, Ctrl-C straight after Esc quits, and is marked as an interruption.
+  claim if event is :key(:char('c'), :ctrl_alt) { app.is_interrupted and ui.quit called }
+
+  if hides_ctrl_c(event) {
+    app.interrupt()
+    ui.quit()
+  }
+
   if app.phase is :asking_to_use_ice { return answer_ice_question(edit app, event) }
 
   // A key that the library can't name, such as the keypad's 5, answers no like any other.
@@ -201,6 +210,12 @@ fn handle(edit app: App, event: Event) -> Bool {
   }
 
   true
+}
+
+// The library leaves at Ctrl-C, but not if a quick Esc has made it part of another key. That's
+// Ctrl-Alt-C, or after Esc [ M or Esc [ [, one with no name.
+fn hides_ctrl_c(event: Event) -> Bool {
+  event is :key(:char('c'), :ctrl_alt) or (event is :unknown(sent) and sent.has(ctrl_c))
 }
 
 // Returns whether the event was taken. A key that cancels isn't, so that Ctrl-C still leaves.

@@ -332,7 +332,7 @@ test "answering no and quickly playing a word doesn't give up" {
 }
 
 test "after answering no, a key does the same however soon it follows the Esc" {
-  // Esc and [ only begin an arrow or the like. Ctrl-C and Ctrl-Z are the library's.
+  // Esc and [ only begin an arrow or the like. Ctrl-C leaves, and Ctrl-Z is the library's.
   for byte in 1..128 {
     if byte is 0x03 | 0x1a | 0x5b { continue }
     key = Char(u8(byte))
@@ -341,6 +341,18 @@ test "after answering no, a key does the same however soon it follows the Esc" {
     var quick = copy slow
     _ = press(edit slow, "\x1b")
     expect press(edit quick, "\x1b{key}") == press(edit slow, "{key}")
+  }
+}
+
+test "no quick key after Esc but Ctrl-C leaves a game" {
+  var first = app_with("fig kiwi")
+  _ = press(edit first, each("", "\x1b"))
+  lead = each("\x1b", "\x1b[[")
+  for byte in 0..128 {
+    var app = copy first, session = ui.Session.new((80, 24))
+    session.send_keys("{lead}{Char(u8(byte))}")
+    _ = render(edit session, edit app)
+    expect session.has_quit() == (byte == 0x03) and app.is_interrupted == (byte == 0x03)
   }
 }
 
