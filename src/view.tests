@@ -1263,3 +1263,17 @@ test "with F melted, WOLVES is counted and hinted only once nothing else is left
   expect has_line(press(edit app, "\t"), "WOLVES")
   expect press(edit app, "\r").contains("No answer is left")
 }
+
+// The list of latest words is on the row below the keyboard, which has 12 rows.
+fn trail_at(edit app: App, columns: Int, rows: Int = 24) -> Text {
+  press(edit app, "", (columns, rows)).lines()[18 + (rows - 20) / 2].trim()
+}
+
+test "the list of latest words leaves out the oldest, and doesn't cut off JAMBALAYA" {
+  var app = seeded(5)
+  _ = press(edit app, "Democratic Republic of the Congo\rARCHAEOLOGIST\rCHRYSANTHEMUM\r")
+  expect press(edit app, "tin snips\rJAMBALAYA\r").contains("Score 5")
+  four = "archaeologist › chrysanthemum › tinsnips › jambalaya"
+  expect trail_at(edit app, 80) == four and trail_at(edit app, 82) == four
+  expect trail_at(edit app, 83) == "democraticrepublicofthecongo › {four}"
+}
