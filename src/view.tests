@@ -1277,3 +1277,36 @@ test "the list of latest words leaves out the oldest, and doesn't cut off JAMBAL
   expect trail_at(edit app, 80) == four and trail_at(edit app, 82) == four
   expect trail_at(edit app, 83) == "democraticrepublicofthecongo › {four}"
 }
+
+type Turns = Int where 1 <= it <= 7
+type Columns = Int where 1 <= it <= 90
+type Rows = Int where 20 <= it <= 30
+
+test "any window lists as many of the last five words as fit whole" (
+  seed: Int,
+  turns: Turns,
+  drawn: Columns,
+  rows: Rows,
+) {
+  set_time_limit(120s)
+  var app = seeded(seed)
+  while app.game.used.size < turns and app.phase is :playing {
+    app.ask_for_hint()
+    app.submit()
+  }
+
+  used = copy app.game.used
+  newest = used[used.size - 1]
+  for columns in [Int(drawn), newest.size, newest.size - 1] {
+    line = trail_at(edit app, columns, rows)
+    if columns < newest.size {
+      expect line == "{newest[..columns - 1]}…"
+      continue
+    }
+
+    count = line.count("›") + 1
+    expect count <= 5 and line == used.last_items(count).join(" › ")
+    has_more = count < min(used.size, 5)
+    expect not has_more or line.char_count() + 3 + used[used.size - count - 1].size > columns
+  }
+}
