@@ -36,6 +36,7 @@
 14. A word that's neither listed in the category nor a plural that it takes is refused, and costs me
     nothing.
 15. Ctrl-C leaves on every screen, even straight after Esc.
+16. The list of latest words shows my newest word whole, if the window is wide enough for that word.
 
 ## Other rules
 - Case, spaces and hyphens don't matter: "Polar bear" is POLARBEAR. A paste is ignored.

@@ -42,6 +42,9 @@ Nothing heats up until a word is accepted, and there's no clock. Each accepted w
 3. Each letter adds 20° to its key, and 4° to each key that touches it.
 4. A key that reaches 100° melts. Lava stays at 100°, so it keeps its neighbors warm.
 
+Below the keyboard are as many of your last five words as fit whole, with the oldest left out first.
+The newest is cut short only if it's wider than the window by itself.
+
 The game ends when no category has an unused answer that you can type. There are 14 categories and
 about 2,900 answers, in src/words/.
 
@@ -166,6 +169,7 @@ Those about heat take "touches" to mean whatever src/layout.stet says.
   of the messages, and what a terminal with fewer colors shows, aren't checked.
 - That a window which shows the keyboard also shows the text above it and the line that names the
   keys.
+- That the list of latest words has as many as fit whole, in windows of 20 rows or more.
 - The wording of a refusal, its advice to drop a final S, and the reason given for refusing ice.
 - That the letters, the erasing keys, Esc and Space do their jobs, and that the terminal marks a
   paste as one.

@@ -1,6 +1,6 @@
 // What the screen shows, and what each key does.
 import extra/term_ui as ui
-import extra/tui { Event, Mods, Style }
+import extra/tui { Event, Mods, Style, display_width }
 import ./app { App, Notice, Phase, letter_of }
 import ./floor
 import ./game { IceRefusal, Refusal }
@@ -27,10 +27,10 @@ pub fn show(edit app: App) {
 
   // Not intercept_keys, which isn't given the keys that the library can't name.
   ui.on_event(event => handle(edit app, event))
-  ui.with_size((_, rows) => draw(app, rows))
+  ui.with_size((columns, rows) => draw(app, columns, rows))
 }
 
-fn draw(app: App, rows: Size) {
+fn draw(app: App, columns: Size, rows: Size) {
   // These heights fit the keyboard and the line of keys only without the trail and the blank row.
   is_tight = rows is 18 | 19
   prompt_height = if is_tight { prompt_rows - 1 } else { prompt_rows }
@@ -45,7 +45,7 @@ fn draw(app: App, rows: Size) {
   })
 
   floor_view(app)
-  if not is_tight { centered(trail(app.game.used), faint) }
+  if not is_tight { centered(trail(app.game.used, columns), faint) }
   ui.spacer()
   centered(key_help(app.phase, app.game.ice > 0), faint)
 }
@@ -386,6 +386,14 @@ fn ice_reason(refusal: IceRefusal) -> Text {
   }
 }
 
-fn trail(used: [Text]) -> Text { used.last_items(trail_words).join(" › ") }
+// Lists as many of the latest words as fit whole, and the newest even if it doesn't.
+fn trail(used: [Text], columns: Size) -> Text {
+  for count in reverse 2..=trail_words {
+    line = used.last_items(count).join(" › ")
+    if display_width(line) <= columns { return line }
+  }
+
+  used.last() else ""
+}
 
 fn key_names(keys: [Letter]) -> Text { keys.map(key => "{capital(key)}").join(", ") }
