@@ -4,15 +4,8 @@
 - **What does the preview show for half a word?** Enter would refuse it and add no heat, so an exact
   preview has to show no change. The keys that it steps on are marked as you type, and the new
   temperatures appear as soon as the letters make an answer.
-- **May a word be used again in another category?** No. ORANGE is spent as a color once it has been
-  a fruit.
-- **May I play both SHOE and SHOES?** No. They're one answer, which counts only once (rule 4), so
-  either spends the other, in every category. A word that the category lists is always an answer of
-  its own, so DRUM and DRUMS, which are both listed, still score a point each.
-- **What if Y has melted, and all that a category has left is plurals such as CHERRIES?** It can
-  still be answered, so it's called and the game goes on (rule 2). Only in such a turn do Tab and
-  "you could have said" give a plural, since the listed spelling would be refused, and only then are
-  plurals counted, so that it doesn't say "0 answers left". The turn has no cube.
+- **Does rule 16 call for the list of latest words in a short window?** I took it to be about width
+  alone, so a window of fewer than 20 rows still has no list.
 
 ## Rules that must always hold
 1. A word that needs a melted key is refused, and a refused word costs me nothing.
@@ -39,12 +32,22 @@
 16. The list of latest words shows my newest word whole, if the window is wide enough for that word.
 
 ## Other rules
+The owner has settled these:
+- SHOE and SHOES are one answer. Where both are listed, as DRUM and DRUMS are, each scores. AXES
+  spends the first unused of AX and AXE.
+- A category with only plurals left is still called, with no cube, and then those are counted and
+  hinted.
+- A word uses up itself and the answer that it stands for in the category where it's played, and
+  both are then used in every category. So ORANGE as a fruit uses up the color, GLASSES in a home
+  uses up GLASSES to wear, and HEELS to wear leaves HEEL.
+- Esc with a quick capital O and M is read as the keypad's Enter. README.md has to give that limit.
+- If cooling a key uncovers a cube that my word already steps on, the message goes on: "Ice cooled A
+  to 0°. Your word now wins +1 ice".
+
+The rest:
 - Case, spaces and hyphens don't matter: "Polar bear" is POLARBEAR. A paste is ignored.
 - A word has to be spelled as it's listed or, except for a country, as a plural that README.md
   gives. If dropping a final S would make it an answer, the refusal says so.
-- A plural of two listed answers, as AXES is of AX and AXE, spends just one: the first in the list
-  that's unused.
-- A plural is spent as I typed it too. After HEARTS as a part of the body, HEARTS is used as a game.
 - Ctrl-H erases a letter as Backspace does, and Ctrl-W the whole word as Ctrl-U does. Ctrl with an
   accented letter isn't a shortcut.
 - At "Give up this game?", a key with no job, such as an arrow, only takes the question away. A
@@ -55,8 +58,6 @@
 - A paste, a click, a resize and waiting leave "Use an ice cube?" up. Canceling it brings back the
   message that it covered.
 - A cube is placed even while I hold three, by the heat at that moment, and shows once I spend one.
-- If cooling a key uncovers a cube that my word already steps on, the message goes on: "Ice cooled A
-  to 0°. Your word now wins +1 ice". The owner has settled this.
 - Ice is refused for a key that's at 0° now, whatever the preview says that it will reach.
 - The final screen's header still shows the ice that was left over.
 - A refused word stays on the screen to be corrected.
