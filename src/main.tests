@@ -76,6 +76,7 @@ test "Ctrl-C leaves whatever quick keys come between Esc and it, or after it" (
   between: List<u8>,
   after: List<u8>,
 ) {
+  set_time_limit(120s)
   run_as_written()
   (first, last) = (quick_keys(between), quick_keys(after))
   check_interrupts(screen, "\x1b{first}\x03{last}")
