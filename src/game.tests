@@ -1,17 +1,7 @@
 import ./categories { built_in }
 import ./everyday_words { shorter_lists }
 import ./plain_words { accepted_words, is_free, plain_plurals }
-
-fn game_of(lists: [Str], seed: Int = 0) -> Game {
-  Game.new(
-    Frozen.of(lists.map(list => Category {
-      call: list,
-      words: list.words().map(word => "{word}"),
-    })),
-    :qwerty,
-    seed,
-  )
-}
+import ./sample_games { game_of, lava_in, seeded }
 
 test "a word that needs a melted key is refused, and adds no heat" {
   var game = game_of(["banana papaya pear fig"])
@@ -134,13 +124,9 @@ fn plain_answers(game: Game, category: Category) -> List<Text> {
   category.words.filter(word => is_free(word, lava, game.used))
 }
 
-fn lava_in(game: Game) -> List<Letter> {
-  layout.alphabet.filter(key => game.keyboard.heat(key) >= 100)
-}
-
 test "a careless player gets a short game, which ends only when nothing can be typed" {
   seed = each(0..20)
-  var game = Game.new(Frozen.of(built_in), :qwerty, seed), rng = random.new(seed)
+  var game = seeded(seed).game, rng = random.new(seed)
   while game.category() is some(category) {
     expect game.answers() == plain_answers(game, category)
     word = rng.choice(plain_answers(game, category)) else panic("it can't be answered")
@@ -154,7 +140,7 @@ test "a careless player gets a short game, which ends only when nothing can be t
 }
 
 test "a player who lets hot keys cool lasts much longer" {
-  var game = Game.new(Frozen.of(built_in), :qwerty, each(0..3))
+  var game = seeded(each(0..3)).game
   for _ in 0..60 {
     category = game.category() else panic("it's over already")
     answers = plain_answers(game, category)
@@ -190,7 +176,7 @@ fn first_calls(take game: Game) -> List<Text> {
 test "each seed, and each rematch, calls the categories in another order" {
   var orders = Set<List<Text>>()
   for seed in 0..5 {
-    game = Game.new(Frozen.of(built_in), :qwerty, seed)
+    game = seeded(seed).game
     for played in [copy game, game.rematch(), game.rematch().rematch()] {
       orders.add(first_calls(played))
     }

@@ -3,6 +3,7 @@ import sockets { FakeSignals }
 import system { FakeEnv, FakeLog, FakeStdin, FakeStdout }
 import unix { FakeTerminal }
 import ./game { Game }
+import ./sample_games { seeded }
 
 with Env = FakeEnv.new(),
   Log = FakeLog.new(),
@@ -143,13 +144,11 @@ fn turns(take game: Game, count: Size) -> List<Text> {
   keys
 }
 
-fn game_with(seed: Int) -> Game { Game.new(Frozen.of(categories.built_in), :qwerty, seed) }
-
 test "--seed decides the game, so that words worked out beforehand all score" {
   run_as_written()
   seed = each(0, 7, -7, Int.max_value())
   Env.arguments = ["--seed", "{seed}"]
-  expect output_of(turns(game_with(seed), 5) + give_up + quit).ends_with("best score was 5.\n")
+  expect output_of(turns(seeded(seed).game, 5) + give_up + quit).ends_with("best score was 5.\n")
 }
 
 // Three hinted turns, in each of two games.
@@ -181,6 +180,6 @@ test "a seed that isn't a whole number is refused" {
 test "quitting prints the best score of all the games, and not the last" {
   run_as_written()
   Env.arguments = ["--seed", "7"]
-  keys = turns(game_with(7), 3) + give_up + play_again + give_up + play_again + give_up + quit
+  keys = turns(seeded(7).game, 3) + give_up + play_again + give_up + play_again + give_up + quit
   expect output_of(keys).ends_with("Your best score was 3.\n")
 }

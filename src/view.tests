@@ -5,17 +5,10 @@ import extra/tui { Frame }
 import ./categories { Category, built_in }
 import ./cells { styles_of }
 import ./everyday_words { shorter_lists }
+import ./layout { Layout }
 import ./plain_words { accepted_words }
 import ./real_keyboards
-
-// Returns a game with one category.
-fn app_with(answers: Str) -> App {
-  category = Category { call: "a fruit", words: answers.words().map(word => "{word}") }
-  App.new(Frozen.of([category]), :qwerty, 0)
-}
-
-// Returns the game that `--seed` starts.
-fn seeded(seed: Int) -> App { App.new(Frozen.of(built_in), :qwerty, seed) }
+import ./sample_games { app_with, lava_in, seeded }
 
 fn render_frame(edit session: ui.Session, edit app: App) -> Frame {
   session.render((edit provider) => with ui.View = edit provider { show(edit app) })
@@ -97,7 +90,7 @@ fn both_cases(letters: Str) -> List<Char> { (letters + unicode.upper(letters)).c
 
 test "every character in Unicode types its plain letter, or else nothing" {
   var letters = Map<Char, Text>()
-  for letter in layout.alphabet {
+  for letter in alphabet {
     for char in both_cases("{Char(letter)}") { letters[char] = "{Char(letter)}" }
   }
 
@@ -149,7 +142,7 @@ test "UK and Côte d'Ivoire are countries" {
 test "the longest country melts E and N, and then é is lava too" {
   var app = seeded(5)
   screen = press(edit app, "Saint Vincent and the Grenadines\r")
-  expect screen.contains("Score 1") and lava_keys(app) == "en".bytes
+  expect screen.contains("Score 1") and lava_in(app.game) == "en".bytes
   expect press(edit app, "é").lines().any(line => line.trim() == "E")
   expect press(edit app, "\r").contains("E is lava! No heat added.")
 }
@@ -440,17 +433,13 @@ fn Tally.follow(edit self, key: u8, lava: [Letter], new_draft: Str) {
   }
 }
 
-fn lava_keys(app: App) -> List<Letter> {
-  layout.alphabet.filter(key => app.game.keyboard.heat(key) == 100)
-}
-
 fn check_against_tally(keys: Str) {
   var app = app_with("banana papaya pear fig"), tally = Tally {}
   for key in keys.bytes {
-    lava = lava_keys(app)
+    lava = lava_in(app.game)
     screen = press(edit app, "{Char(key)}")
     tally.follow(key, lava, app.draft)
-    left = tally.answers(lava_keys(app)).size
+    left = tally.answers(lava_in(app.game)).size
     if left == 0 { tally.phase = :over }
 
     expect app.draft == tally.draft and app.game.used == tally.used
@@ -552,13 +541,13 @@ fn shown_heat(screen: Str, key: Letter) -> Int? {
 test "all through a game, the numbers in the preview are the numbers after Enter" {
   set_time_limit(120s)
   seed = each(0..3)
-  var app = App.new(Frozen.of(built_in), :qwerty, seed), rng = random.new(seed)
+  var app = seeded(seed), rng = random.new(seed)
   while app.game.category() is some(category) {
     // Some of these are used, or need lava.
     word = rng.choice(category.words) else panic("no words")
     before = press(edit app, word)
     after = press(edit app, "\r\x15")
-    for key in layout.alphabet {
+    for key in alphabet {
       heat = app.game.keyboard.heat(key)
       expected: Int? = if heat == 100 { none } else { heat }
       expect shown_heat(before, key) == expected and shown_heat(after, key) == expected
@@ -567,16 +556,16 @@ test "all through a game, the numbers in the preview are the numbers after Enter
 }
 
 test "all through a game, the screen names the category and the keys that are about to melt" {
-  var app = App.new(Frozen.of(built_in), each(layout.Layout.all), 0)
+  var app = seeded(0, each(Layout.all))
   while app.game.category() is some(called) {
     category = copy called
-    lava = lava_keys(app)
+    lava = lava_in(app.game)
     before = press(edit app, "\t")
     expect before.lines().any(line => line.trim() == "Name {category.call}")
     expect category.words.has(app.draft)
 
     after = press(edit app, "\r")
-    melted = lava_keys(app).filter(key => not lava.has(key))
+    melted = lava_in(app.game).filter(key => not lava.has(key))
     names = melted.map(key => "{Char(key.upper_ascii())}").join(", ")
     expect before.count("MELTS") == melted.size
     expect before.contains("Safe.") == melted.is_empty()
@@ -598,13 +587,13 @@ test "the screen counts the answers that are left, and lists the latest words" {
 }
 
 test "every layout fits on a screen of 80 by 24" {
-  var app = App.new(Frozen.of(built_in), each(layout.Layout.all), 0)
+  var app = seeded(0, each(Layout.all))
   expect press(edit app, "").count("▐  0° ▌") == 26
 }
 
 test "every layout is drawn with its keys where a real keyboard has them" {
-  chosen = each(layout.Layout.all)
-  var app = App.new(Frozen.of(built_in), chosen, 0)
+  chosen = each(Layout.all)
+  var app = seeded(0, chosen)
   rows = without_cube(press(edit app, ""))
     .lines()
     .filter(line => line.contains("▐") and not line.contains("°"))
@@ -633,7 +622,7 @@ test "a window that would cut off some keys says so, until it's enlarged" {
 }
 
 test "a window shows every key or asks to be enlarged, on every layout" {
-  var app = App.new(Frozen.of(built_in), each(layout.Layout.all), 0)
+  var app = seeded(0, each(Layout.all))
   for columns in [20, 40, 69, 70, 71, 72, 74, 75, 76, 80] {
     for rows in 1..=24 {
       var session = ui.Session.new((columns, rows))
@@ -647,13 +636,10 @@ test "a window shows every key or asks to be enlarged, on every layout" {
 }
 
 test "a window of 18 or 19 rows shows the whole keyboard, and names the keys" {
-  (chosen, size) = each(
-    (layout.Layout.qwerty, (80, 18)),
-    (layout.Layout.qwerty, (80, 19)),
-    (layout.Layout.dvorak, (75, 18)),
-  )
+  (chosen, size) =
+    each((Layout.qwerty, (80, 18)), (Layout.qwerty, (80, 19)), (Layout.dvorak, (75, 18)))
 
-  var app = App.new(Frozen.of(built_in), chosen, 0)
+  var app = seeded(0, chosen)
   first = press(edit app, "", size)
   expect first.count("▐  0° ▌") == 26 and first.count("▝▀▀▀▀▀▘") == 26 and not first.contains("…")
   expect last_line(first) == "Enter: play   Ctrl-U: clear   Tab: hint (no point)   Esc: give up"
@@ -669,8 +655,7 @@ fn needed_lines(screen: Str) -> List<Text> {
 }
 
 test "on every screen, a window that shows the keyboard has all that a tall one has" {
-  category = Category { call: "a fruit", words: ["fig", "kiwi", "pear"] }
-  var app = App.new(Frozen.of([category]), each(layout.Layout.all), 0)
+  var app = app_with("fig kiwi pear", each(Layout.all))
 
   // These go through both endings, the question, and each kind of line under the word.
   for keys in ["fig\rkiwi\r", "x", "\r", "\t", "\r", " fig\rkiwi\r\x1b", "\r", " "] {
@@ -691,7 +676,7 @@ fn has_line(screen: Str, text: Str) -> Bool { screen.lines().any(line => line.tr
 
 // Returns the letters of the keys that show a cube.
 fn cubes_on(screen: Str) -> Text {
-  keys = layout.alphabet.filter(key => screen.contains("▐*{capital(key)}"))
+  keys = alphabet.filter(key => screen.contains("▐*{capital(key)}"))
   keys.map(key => "{capital(key)}").join("")
 }
 
@@ -831,7 +816,7 @@ test "ice is refused for lava, and takes 50° off a hot key" {
   _ = press(edit app, "COOK\r")
   refused = press(edit app, "*é")
   expect has_line(refused, "E is lava! No ice used.") and refused.contains("Ice 1")
-  expect shown_heat(refused, 'd') == 67 and lava_keys(app) == "en".bytes
+  expect shown_heat(refused, 'd') == 67 and lava_in(app.game) == "en".bytes
   screen = press(edit app, "*D")
   expect has_line(screen, "Ice cooled D to 17°.") and shown_heat(screen, 'd') == 17
 }
@@ -939,7 +924,7 @@ test "late in a game, a pass is refused if no other category can be answered" {
 }
 
 fn has_typable_word(app: App, category: Category) -> Bool {
-  not accepted_words(category, lava_keys(app), app.game.used).is_empty()
+  not accepted_words(category, lava_in(app.game), app.game.used).is_empty()
 }
 
 test "a window of 18 rows has room for ice" {
@@ -963,7 +948,7 @@ data IceTally { held: Int = 0, cube: Letter?, is_hinted: Bool = false, score: In
 
 fn plain_cube(app: App) -> Letter? {
   var best: (Int, Int, Letter)? = none
-  for key in layout.alphabet {
+  for key in alphabet {
     uses = app.game.answers().count(word => word.has(key))
     if not "jkqvwxyz".has(key) or uses < 3 { continue }
     heat = app.game.keyboard.heat(key)
@@ -992,7 +977,7 @@ fn IceTally.check(self, app: App, screen: Str) {
   expect screen.contains("*: use ice") == (@held > 0 and app.phase is :playing)
 }
 
-fn heats_of(app: App) -> List<Int> { layout.alphabet.map(key => Int(app.game.keyboard.heat(key))) }
+fn heats_of(app: App) -> List<Int> { alphabet.map(key => Int(app.game.keyboard.heat(key))) }
 
 // Plays an answer, most often one that steps on the cube, even if that's hidden.
 fn IceTally.play(edit self, edit app: App, edit rng: random.Rng) -> Text {
@@ -1041,14 +1026,14 @@ fn IceTally.pass(edit self, edit app: App) -> Text {
     @next_turn(app)
   }
 
-  expect app.game.used == before.game.used and lava_keys(app) == lava_keys(before)
+  expect app.game.used == before.game.used and lava_in(app.game) == lava_in(before.game)
   screen
 }
 
 test "all through a game, the screen agrees with a tally of ice" {
   set_time_limit(120s)
-  chosen = each(layout.Layout.all)
-  var app = App.new(Frozen.of(built_in), chosen, Int(chosen)), rng = random.new(Int(chosen))
+  chosen = each(Layout.all)
+  var app = seeded(Int(chosen), chosen), rng = random.new(Int(chosen))
   var tally = IceTally { cube: plain_cube(app) }
   while app.phase is :playing {
     screen = match rng.below(8) {
@@ -1056,7 +1041,7 @@ test "all through a game, the screen agrees with a tally of ice" {
         tally.is_hinted = true
         press(edit app, "\t")
       }
-      1 | 2 if tally.held > 0 => tally.cool(edit app, layout.alphabet[rng.below(26)])
+      1 | 2 if tally.held > 0 => tally.cool(edit app, alphabet[rng.below(26)])
       3 if tally.held > 0 => tally.pass(edit app)
       else => tally.play(edit app, edit rng)
     }
@@ -1151,7 +1136,7 @@ test "a country has no plural, and every other category takes them" {
 test "a plural is refused if its S is lava" {
   var app = seeded(16)
   vehicle = press(edit app, "SCISSORS\rBASS\r")
-  expect lava_keys(app) == "s".bytes and vehicle.contains("Name a vehicle")
+  expect lava_in(app.game) == "s".bytes and vehicle.contains("Name a vehicle")
   expect has_line(vehicle, "120 answers left. Step on Y for ice.")
   screen = press(edit app, "CARS\r")
   expect has_line(screen, "S is lava! Try just CAR. No heat added.") and screen.contains("Score 2")
@@ -1172,7 +1157,7 @@ test "after an answer or its plural, both are used, and neither is advised" {
 
 test "with Y melted, CHERRIES is accepted, but isn't counted or hinted while FIG is left" {
   var app = app_with("yyyyy cherry berry fig")
-  expect has_line(press(edit app, "yyyyy\r"), "1 answer left") and lava_keys(app) == "y".bytes
+  expect has_line(press(edit app, "yyyyy\r"), "1 answer left") and lava_in(app.game) == "y".bytes
   expect has_line(press(edit app, "\t"), "FIG")
   expect has_line(press(edit app, "\x15CHERRY\r"), "Y is lava! No heat added.")
   expect has_line(press(edit app, "\x15CHERRIES\r"), "CHERRIES made it across.")
@@ -1250,7 +1235,7 @@ test "KNIVES in a home uses up KNIFE as a tool, however it's spelled, but not PE
 test "with U melted, MICE is accepted and MOUSE isn't" {
   var app = seeded(115)
   animal = press(edit app, "MUUMUU\rAUBURN\r")
-  expect animal.contains("Name an animal") and lava_keys(app) == "u".bytes
+  expect animal.contains("Name an animal") and lava_in(app.game) == "u".bytes
   expect has_line(press(edit app, "MOUSE\r"), "U is lava! No heat added.")
   expect press(edit app, "\x15MICE\r").contains("Score 3")
 }
