@@ -1,35 +1,15 @@
 // A Session runs the view with no terminal.
 import random
 import unicode
-import extra/tui { Frame }
 import ./categories { Category, built_in }
 import ./cells { styles_of }
-import ./everyday_words { shorter_lists }
 import ./layout { Layout }
 import ./plain_words { accepted_words }
 import ./real_keyboards
 import ./sample_games { app_with, lava_in, seeded }
-
-fn render_frame(edit session: ui.Session, edit app: App) -> Frame {
-  session.render((edit provider) => with ui.View = edit provider { show(edit app) })
-}
-
-fn render(edit session: ui.Session, edit app: App) -> Text {
-  render_frame(edit session, edit app).text()
-}
-
-// Types these keys, and returns the text on the screen.
-fn press(edit app: App, keys: Str, size: (Int, Int) = (80, 24)) -> Text {
-  var session = ui.Session.new(size)
-  session.send_keys(keys)
-  render(edit session, edit app)
-}
-
-fn last_line(screen: Str) -> Text { (screen.lines().last() else panic("it has no rows")).trim() }
-
-fn screen_after(keys: Str) -> Text {
-  var app = app_with("banana papaya pear fig kiwi passionfruit")
-  press(edit app, keys)
+import ./screen_tests/player {
+  ask_to_give_up, cubes_on, has_line, last_line, needed_lines, press, render, render_frame,
+  screen_after, shown_heat, with_cube_on_j, with_one_cube, with_three_cubes, without_cube,
 }
 
 test "the first screen calls a category over a cold keyboard" {
@@ -69,7 +49,7 @@ test "a capital with an accent counts too, and ß doesn't" {
   var app = seeded(23)
   before = press(edit app, "ÉCLAIRß")
   expect before.contains("Name a dish or a snack")
-  expect before.lines().any(line => line.trim() == "ECLAIR")
+  expect has_line(before, "ECLAIR")
   after = press(edit app, "\r")
   expect after.contains("Score 1") and shown_heat(after, 'e') == 24
 }
@@ -143,7 +123,7 @@ test "the longest country melts E and N, and then é is lava too" {
   var app = seeded(5)
   screen = press(edit app, "Saint Vincent and the Grenadines\r")
   expect screen.contains("Score 1") and lava_in(app.game) == "en".bytes
-  expect press(edit app, "é").lines().any(line => line.trim() == "E")
+  expect has_line(press(edit app, "é"), "E")
   expect press(edit app, "\r").contains("E is lava! No heat added.")
 }
 
@@ -228,15 +208,10 @@ test "giving up takes a second key, and shows an answer" {
   expect press(edit app, "\r").contains("For a fruit, you could have said KIWI.")
 }
 
-// Presses Esc, and waits for the question.
-fn ask(edit app: App) {
-  expect press(edit app, "\x1b").contains("Give up this game?")
-}
-
 test "a word that's typed after a stray Esc is played" {
   var app = seeded(3)
   expect press(edit app, "").contains("Name a tree, a flower or an herb")
-  ask(edit app)
+  ask_to_give_up(edit app)
   expect not press(edit app, "O").contains("Give up this game?") and app.draft == "o"
   screen = press(edit app, "AK\r")
   expect screen.contains("OAK made it across.") and screen.contains("Score 1")
@@ -247,18 +222,18 @@ test "a word that's typed after a stray Esc is played" {
 test "Backspace and an arrow answer no, and a paste doesn't answer" {
   var app = seeded(3)
   _ = press(edit app, "OAKS")
-  ask(edit app)
-  expect press(edit app, "\x7f").lines().any(line => line.trim() == "OAK")
-  ask(edit app)
+  ask_to_give_up(edit app)
+  expect has_line(press(edit app, "\x7f"), "OAK")
+  ask_to_give_up(edit app)
   expect press(edit app, "\x1b[A\r").contains("OAK made it across.")
-  ask(edit app)
+  ask_to_give_up(edit app)
   screen = press(edit app, "\x1b[200~x\x1b[201~\r")
   expect screen.contains("GAME OVER") and screen.contains("Score 1")
 }
 
 test "Tab answers no, and takes the hint" {
   var app = seeded(3)
-  ask(edit app)
+  ask_to_give_up(edit app)
   screen = press(edit app, "\t\r")
   expect screen.contains("made it across.") and screen.contains("Score 0")
   expect app.phase is :playing and app.game.used.size == 1
@@ -270,7 +245,7 @@ fn check_answers_no(keys: Str) {
     var playing = app_with("fig kiwi")
     _ = press(edit playing, earlier)
     var asked = copy playing
-    ask(edit asked)
+    ask_to_give_up(edit asked)
     expect press(edit asked, keys) == press(edit playing, keys)
     expect press(edit asked, "\r") == press(edit playing, "\r")
   }
@@ -316,7 +291,6 @@ test "the question says that any other key keeps playing" {
   expect last_line(screen_after("\x1b")) == "Enter: give up   Any other key: keep playing"
 }
 
-// Keys that are in one call of `press` arrive together, as they do through tmux or a slow link.
 test "answering no and quickly playing a word doesn't give up" {
   var app = app_with("fig kiwi")
   (draft, rest) = each(("fig", "\r"), ("", "fig\r"))
@@ -520,24 +494,6 @@ test "a word that would be refused previews no heat" {
   expect not screen.contains("→") and not screen.contains("MELTS")
 }
 
-fn without_cube(screen: Str) -> Text { screen.replace("▐*", "▐ ") }
-
-// Reads a key's last number off the screen, as a player would. It's none for lava, or for a key
-// that is about to be.
-fn shown_heat(screen: Str, key: Letter) -> Int? {
-  lines = without_cube(screen).lines()
-  for row, line in lines {
-    (left, some(_)) = line.cut_text("▐ {capital(key)}") else continue
-    start = left.char_count() + 1
-    face = lines[row + 1].char_list()[start..start + 5].map(char => "{char}").join("")
-    if face == "MELTS" { return none }
-    number = face.cut_text("→").1 else face.replace("°", "")
-    return number.trim().to_int() else panic("a key shows {face}")
-  }
-
-  none
-}
-
 test "all through a game, the numbers in the preview are the numbers after Enter" {
   set_time_limit(120s)
   seed = each(0..3)
@@ -561,7 +517,7 @@ test "all through a game, the screen names the category and the keys that are ab
     category = copy called
     lava = lava_in(app.game)
     before = press(edit app, "\t")
-    expect before.lines().any(line => line.trim() == "Name {category.call}")
+    expect has_line(before, "Name {category.call}")
     expect category.words.has(app.draft)
 
     after = press(edit app, "\r")
@@ -648,12 +604,6 @@ test "a window of 18 or 19 rows shows the whole keyboard, and names the keys" {
   expect press(edit app, "", (80, 17)).contains("Enlarge the window")
 }
 
-// Returns a screen's lines, without the blank ones and the list of latest words.
-fn needed_lines(screen: Str) -> List<Text> {
-  lines = screen.lines().filter(line => not line.is_blank() and not line.contains("›"))
-  lines.map(line => "{line}")
-}
-
 test "on every screen, a window that shows the keyboard has all that a tall one has" {
   var app = app_with("fig kiwi pear", each(Layout.all))
 
@@ -671,17 +621,6 @@ test "on every screen, a window that shows the keyboard has all that a tall one 
     }
   }
 }
-
-fn has_line(screen: Str, text: Str) -> Bool { screen.lines().any(line => line.trim() == text) }
-
-// Returns the letters of the keys that show a cube.
-fn cubes_on(screen: Str) -> Text {
-  keys = alphabet.filter(key => screen.contains("▐*{capital(key)}"))
-  keys.map(key => "{capital(key)}").join("")
-}
-
-// Returns a game that calls a tree, a flower or an herb, with a cube on J.
-fn with_cube_on_j() -> App { App.new(Frozen.of(shorter_lists()), :qwerty, 3) }
 
 test "a cube shows on one key, and the count says to step on it" {
   var app = with_cube_on_j()
@@ -742,30 +681,12 @@ test "a word wins the cube even if it melts the key, and ends the game" {
   expect press(edit app, " ").contains("Ice 0   Best 1   Score 0")
 }
 
-// Returns `--seed 4` once it has won three cubes.
-fn with_three_cubes() -> App {
-  var app = seeded(4)
-  for (cube, word) in [("Q", "AQUA"), ("X", "AX"), ("V", "TV")] {
-    expect cubes_on(press(edit app, word)) == cube
-    _ = press(edit app, "\r")
-  }
-
-  app
-}
-
 test "with three cubes in hand, none is on show and none is won" {
   var app = with_three_cubes()
   screen = press(edit app, "KAYAK")
   expect screen.contains("Name a vehicle") and screen.contains("Ice 3") and cubes_on(screen) == ""
   expect not screen.contains("for ice") and not screen.contains("+1 ice")
   expect press(edit app, "\r").contains("Ice 3   Score 4")
-}
-
-// Returns a game in which JASMINE has won a cube. A job is called, with a cube on V.
-fn with_one_cube() -> App {
-  var app = with_cube_on_j()
-  _ = press(edit app, "JASMINE\r")
-  app
 }
 
 test "with no cube, * only says so" {
@@ -834,7 +755,7 @@ test "Enter, Esc and an arrow only cancel the ice question, and a paste doesn't"
   var app = with_one_cube()
   before = press(edit app, "VET")
   expect press(edit app, "*\r") == before and press(edit app, "*\x1b") == before
-  ask(edit app)
+  ask_to_give_up(edit app)
   expect press(edit app, "*").contains("Use an ice cube?")
   expect press(edit app, "\x1b[200~a\x1b[201~").contains("Use an ice cube?")
   expect press(edit app, "\x1b[A") == before
@@ -880,7 +801,7 @@ test "an accented letter cools its plain letter's key" {
 
 test "on the final screen, * does nothing" {
   var app = with_one_cube()
-  ask(edit app)
+  ask_to_give_up(edit app)
   over = press(edit app, "\r")
   expect over.contains("Ice 1   Score 1") and press(edit app, "*") == over
   expect press(edit app, "A") == over
@@ -904,7 +825,7 @@ test "a pass is a turn with no word, which forgets its hint" {
   }
 
   expect press(edit app, "{app.game.answers()[0]}\r").contains("Score 2")
-  ask(edit app)
+  ask_to_give_up(edit app)
   expect press(edit app, "\r").contains("You lasted 2 words and scored 2.")
   expect press(edit app, " ").contains("Ice 0")
 }
@@ -1168,7 +1089,7 @@ test "the game goes on while only a plural can be typed, and then that's the hin
   screen = press(edit app, "yyyyy\r")
   expect screen.contains("Name a fruit") and has_line(screen, "1 answer left")
   var given_up = copy app
-  ask(edit given_up)
+  ask_to_give_up(edit given_up)
   expect has_line(press(edit given_up, "\r"), "For a fruit, you could have said CHERRIES.")
   expect has_line(press(edit app, "\t"), "CHERRIES")
   over = press(edit app, "\r")
