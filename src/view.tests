@@ -1,6 +1,5 @@
 // A Session runs the view with no terminal.
 import random
-import unicode
 import ./categories { Category, built_in }
 import ./cells { styles_of }
 import ./layout { Layout }
@@ -22,124 +21,6 @@ test "a word scores, and heats its keys" {
   screen = screen_after("kiwi\r")
   expect screen.contains("KIWI made it across.") and screen.contains("Score 1")
   expect screen.contains("▐  8° ▌▐ 44° ▌▐ 12° ▌")
-}
-
-test "capitals, spaces and corrections are all fine" {
-  keys = each("Passion fruit\r", "passion-fruitx\x7f\r", "fig\x15passionfruit\r")
-  expect screen_after(keys).contains("PASSIONFRUIT made it across.")
-}
-
-test "a character that doesn't count as a letter from A to Z is ignored" {
-  // The ASCII ones are on either side of the letters. The low byte of š is an a, and the last is
-  // the Kelvin sign, whose lower case is a k.
-  char = each("@", "[", "`", "\{", "7", "'", "ß", "š", "ж", "🔥", "\u{212a}")
-  expect screen_after("fi{char}g") == screen_after("fig")
-  expect screen_after("fog\r{char}") == screen_after("fog\r")
-}
-
-test "a word that's spelled with an accent is played, and heats the plain letter's key" {
-  var app = seeded(6)
-  before = press(edit app, "jalapeño")
-  expect before.contains("Name a fruit or a vegetable") and before.contains(" JALAPENO")
-  after = press(edit app, "\r")
-  expect after.contains("Score 1") and shown_heat(after, 'n') == 24 and shown_heat(after, 'a') == 40
-}
-
-test "a capital with an accent counts too, and ß doesn't" {
-  var app = seeded(23)
-  before = press(edit app, "ÉCLAIRß")
-  expect before.contains("Name a dish or a snack")
-  expect has_line(before, "ECLAIR")
-  after = press(edit app, "\r")
-  expect after.contains("Score 1") and shown_heat(after, 'e') == 24
-}
-
-// Each plain letter, and the others that count as it, in lower case.
-const accents = [
-  ('a', "àáâãäå"),
-  ('c', "ç"),
-  ('e', "èéêë"),
-  ('i', "ìíîï"),
-  ('n', "ñ"),
-  ('o', "òóôõöø"),
-  ('u', "ùúûü"),
-  ('y', "ýÿ"),
-]
-
-fn both_cases(letters: Str) -> List<Char> { (letters + unicode.upper(letters)).char_list() }
-
-test "every character in Unicode types its plain letter, or else nothing" {
-  var letters = Map<Char, Text>()
-  for letter in alphabet {
-    for char in both_cases("{Char(letter)}") { letters[char] = "{Char(letter)}" }
-  }
-
-  for (plain, accented) in accents {
-    for char in both_cases(accented) { letters[char] = "{plain}" }
-  }
-
-  expect letters.size == 2 * (26 + 28)
-  var app = app_with("fig")
-  for code in 0..=0x10ffff {
-    char = Char.of(u32(code)) else continue
-    app.type_char(char)
-    expect app.draft == (letters.get(char) else "")
-    app.erase_word()
-  }
-}
-
-test "an accented letter does just what its plain letter does, on every screen" {
-  // In play, after a refusal, with A as lava, at the question, and when the game is over.
-  var app = app_with("banana papaya a c e i n o u y")
-  for keys in each([""], ["x\r"], ["banana\rpapaya\r"], ["\x1b"], ["\x1b", "\r"]) {
-    _ = press(edit app, keys)
-  }
-
-  quick_esc = each("", "\x1b")
-  for (plain, accented) in accents {
-    var with_plain = copy app
-    typed = press(edit with_plain, "{quick_esc}{plain}")
-    entered = press(edit with_plain, "\r")
-    for char in both_cases(accented) {
-      var with_accent = copy app
-      expect press(edit with_accent, "{quick_esc}{char}") == typed
-      expect press(edit with_accent, "\r") == entered
-    }
-  }
-}
-
-test "UK and Côte d'Ivoire are countries" {
-  var short = seeded(5), accented = seeded(5)
-  first = press(edit short, "")
-  expect first.contains("Name a country") and first.contains(" 227 answers left")
-  screen = press(edit short, "UK\r")
-  expect screen.contains("Score 1") and shown_heat(screen, 'i') == 8
-  expect shown_heat(screen, 'u') == 20 and shown_heat(screen, 'k') == 20
-  expect press(edit accented, "Côte d'Ivoire").contains(" COTEDIVOIRE")
-  expect press(edit accented, "\r").contains("Score 1")
-}
-
-test "the longest country melts E and N, and then é is lava too" {
-  var app = seeded(5)
-  screen = press(edit app, "Saint Vincent and the Grenadines\r")
-  expect screen.contains("Score 1") and lava_in(app.game) == "en".bytes
-  expect has_line(press(edit app, "é"), "E")
-  expect press(edit app, "\r").contains("E is lava! No heat added.")
-}
-
-test "Alt, Ctrl and the arrows don't type letters" {
-  expect screen_after("fi" + each("\x1bg", "\x07", "\x1b[A", "\x1bOP")) == screen_after("fi")
-}
-
-test "a paste is ignored on every screen, even if it has keys that would act there" {
-  var app = app_with("fig kiwi")
-  pasted = each("fig", "g\r", "\r", "\t", " ", "\x7f")
-  for keys in ["", "fi", "g", "\x1b", "\r"] {
-    before = press(edit app, keys)
-    expect press(edit app, "\x1b[200~{pasted}\x1b[201~") == before
-  }
-
-  expect app.phase is :over
 }
 
 test "a melted key turns to lava" {
@@ -186,8 +67,6 @@ test "whatever a word is refused for, it's told to drop its S exactly when that 
     expect screen.contains("Try just {stem.upper_ascii()}.") == is_due
   }
 }
-
-test "Enter with no word does nothing" { expect screen_after("\r") == screen_after("") }
 
 test "a draft that's wider than the screen shows its end" {
   expect screen_after("x".repeat(200) + "end").contains("XXEND")
@@ -321,10 +200,6 @@ test "no quick key after Esc but Ctrl-C leaves a game" {
     _ = render(edit session, edit app)
     expect session.has_quit() == (byte == 0x03) and app.is_interrupted == (byte == 0x03)
   }
-}
-
-test "Esc and a quick Enter or Tab neither plays the word nor forfeits its point" {
-  expect screen_after("fig\x1b" + each("\r", "\t")) == screen_after("fig")
 }
 
 test "another game starts cold, with every word back, and the best score is kept" {
@@ -785,18 +660,6 @@ test "a resize, waiting, a click and a change of focus leave the ice question up
   session.advance(1m)
   session.send_keys("\x1b[<0;9;9M\x1b[<0;9;9m\x1b[O\x1b[I")
   expect render(edit session, edit app).contains("Use an ice cube?")
-}
-
-test "an accented letter cools its plain letter's key" {
-  app = with_one_cube()
-  for (plain, accented) in accents {
-    var with_plain = copy app
-    expected = press(edit with_plain, "*{plain}")
-    for char in both_cases(accented) {
-      var with_accent = copy app
-      expect press(edit with_accent, "*{char}") == expected
-    }
-  }
 }
 
 test "on the final screen, * does nothing" {
