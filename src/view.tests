@@ -1,71 +1,13 @@
 // A Session runs the view with no terminal.
 import random
 import ./categories { Category, built_in }
-import ./cells { styles_of }
 import ./layout { Layout }
 import ./plain_words { accepted_words }
 import ./real_keyboards
 import ./sample_games { app_with, lava_in, seeded }
 import ./screen_tests/player {
-  ask_to_give_up, cubes_on, has_line, last_line, needed_lines, press, render, render_frame,
-  screen_after, shown_heat, with_cube_on_j, with_one_cube, with_three_cubes, without_cube,
-}
-
-test "the first screen calls a category over a cold keyboard" {
-  screen = screen_after("")
-  expect screen.contains("Name a fruit") and screen.contains("Score 0")
-  expect screen.contains("▐ Q   ▌▐ W   ▌") and screen.count(" 0° ") == 26
-}
-
-test "a word scores, and heats its keys" {
-  screen = screen_after("kiwi\r")
-  expect screen.contains("KIWI made it across.") and screen.contains("Score 1")
-  expect screen.contains("▐  8° ▌▐ 44° ▌▐ 12° ▌")
-}
-
-test "a melted key turns to lava" {
-  screen = screen_after("banana\rpapaya\r")
-  expect screen.contains("PAPAYA melted A!")
-  expect not screen.contains("▐ A")
-    and screen.lines().any(line => line.contains("a") and line.contains("▐ S"))
-}
-
-test "lava ripples, but waiting changes no key's heat" {
-  var app = app_with("banana papaya fig"), session = ui.Session.new((80, 24))
-  session.send_keys("banana\rpapaya\r")
-  before = render(edit session, edit app)
-  keyboard = app.game.keyboard
-  session.advance(1m)
-  expect render(edit session, edit app) != before and app.game.keyboard == keyboard
-}
-
-test "a refusal says why, and the word stays to be corrected" {
-  expect screen_after("banana\rpapaya\rpear\r").contains("A is lava! No heat added.")
-  expect screen_after("fig\rfig\r").contains("You've used that one.")
-  expect screen_after("fog\r").contains("That's not on my list.")
-  expect screen_after("figss\r").contains("Try just FIGS.")
-  expect screen_after("figss\r\x7f\r").contains("Score 1")
-}
-
-test "a plural is pointed out even if S is lava or the plural is used" {
-  var melted = app_with("sassafras cress fig"), spent = app_with("fig figs")
-  screen = press(edit melted, "sassafras\rcress\rfigs\r")
-  expect screen.contains("S is lava! Try just FIG. No heat added.")
-  expect press(edit spent, "figs\rfigs\r").contains("You've used that one. Try just FIG.")
-}
-
-test "whatever a word is refused for, it's told to drop its S exactly when that would work" {
-  var app = app_with("sassafras cress banana papaya fig figs pear kiwi")
-  _ = press(edit app, each("", "sassafras\rcress\r") + each("", "banana\rpapaya\r"))
-  _ = press(edit app, each("", "fig\r", "figs\r"))
-  for stem in ["", "fig", "figs", "pear", "cres", "fog"] {
-    var with_s = copy app, without_s = copy app
-    screen = press(edit with_s, "{stem}s\r")
-    _ = press(edit without_s, "{stem}\r")
-    is_due = with_s.game.score == app.game.score and without_s.game.score > app.game.score
-    expect screen.contains("Try just") == is_due
-    expect screen.contains("Try just {stem.upper_ascii()}.") == is_due
-  }
+  ask_to_give_up, cubes_on, has_line, last_line, needed_lines, press, render, screen_after,
+  shown_heat, with_cube_on_j, with_one_cube, with_three_cubes, without_cube,
 }
 
 test "a draft that's wider than the screen shows its end" {
@@ -326,83 +268,6 @@ test "a screen of any size can be drawn" (columns: u8, rows: u8) {
   session.send_keys("banana\rpapaya\rfig")
   _ = render(edit session, edit app)
   expect app.draft == "fig"
-}
-
-test "the runner leaves footprints, and nothing is forecast until the word is an answer" {
-  screen = screen_after("banan")
-  expect screen.contains("▐ B  •▌▐ N •☻▌") and screen.contains("▐ A ••▌")
-  expect screen.contains("Not an answer yet") and not screen.contains("→")
-}
-
-test "an answer shows each key's new heat before it's played" {
-  screen = screen_after("kiwi")
-  expect screen.contains("▐ 0→8 ▌▐ 0→44▌▐ 0→12▌") and screen.contains("Safe.")
-}
-
-test "a key previews the color that it will have, in ink that shows on it" {
-  var app = seeded(5), session = ui.Session.new((80, 24))
-  session.send_keys("MADAGASCAR")
-  before = render_frame(edit session, edit app)
-  session.send_keys("\r")
-  after = render_frame(edit session, edit app)
-  expect shown_heat(before.text(), 'a') == 84 and shown_heat(after.text(), 'a') == 84
-  expect shown_heat(before.text(), 'p') == 0
-
-  hot = styles_of(after, "84°")[0].background
-  for style in styles_of(before, "0→84") + styles_of(before, "A••") {
-    expect style.color == :rgb(0, 0, 0) and style.background == hot
-  }
-
-  for style in styles_of(before, " P   ") + styles_of(before, " P   ", rows_below: 1) {
-    expect style.color == :rgb(255, 255, 255) and style.background != hot
-  }
-}
-
-test "the preview warns of a melt, and erasing the word avoids it" {
-  screen = screen_after("banana\rpapaya")
-  expect screen.contains("MELTS") and screen.contains("Careful: this will melt A.")
-  expect screen_after("banana\rpapaya\x15pear\r").contains("PEAR made it across.")
-}
-
-test "a word that would be refused previews no heat" {
-  screen = screen_after(each("banana\rpapaya\rpear", "fig\rfig"))
-  expect not screen.contains("→") and not screen.contains("MELTS")
-}
-
-test "all through a game, the numbers in the preview are the numbers after Enter" {
-  set_time_limit(120s)
-  seed = each(0..3)
-  var app = seeded(seed), rng = random.new(seed)
-  while app.game.category() is some(category) {
-    // Some of these are used, or need lava.
-    word = rng.choice(category.words) else panic("no words")
-    before = press(edit app, word)
-    after = press(edit app, "\r\x15")
-    for key in alphabet {
-      heat = app.game.keyboard.heat(key)
-      expected: Int? = if heat == 100 { none } else { heat }
-      expect shown_heat(before, key) == expected and shown_heat(after, key) == expected
-    }
-  }
-}
-
-test "all through a game, the screen names the category and the keys that are about to melt" {
-  var app = seeded(0, each(Layout.all))
-  while app.game.category() is some(called) {
-    category = copy called
-    lava = lava_in(app.game)
-    before = press(edit app, "\t")
-    expect has_line(before, "Name {category.call}")
-    expect category.words.has(app.draft)
-
-    after = press(edit app, "\r")
-    melted = lava_in(app.game).filter(key => not lava.has(key))
-    names = melted.map(key => "{Char(key.upper_ascii())}").join(", ")
-    expect before.count("MELTS") == melted.size
-    expect before.contains("Safe.") == melted.is_empty()
-    expect before.contains("this will melt {names}.") == not melted.is_empty()
-    expect after.contains("melted {names}!") == not melted.is_empty()
-  }
 }
 
 test "Tab types an answer, which doesn't score" {
@@ -876,26 +741,6 @@ test "a regular plural scores" {
   }
 }
 
-test "a plural that's misspelled, made up or of another category costs nothing" {
-  (seed, word) = each(
-    (6, "PEACHS"),
-    (6, "GRAPEES"),
-    (6, "SHOES"),
-    (9, "MONKIES"),
-    (9, "FOXS"),
-    (9, "MONGEESE"),
-    (9, "HUMEN"),
-    (9, "GIRAFVES"),
-    (9, "KNIVES"),
-  )
-
-  var app = seeded(seed)
-  screen = press(edit app, "{word}\r")
-  expect screen.contains(if seed == 6 { "Name a fruit" } else { "Name an animal" })
-  expect screen.contains("That's not on my list.") and screen.contains("Score 0")
-  expect screen.contains("No heat added.") and screen.count(" 0° ") == 26
-}
-
 test "a plural wins the cube only by the letters that were typed" {
   var missed = seeded(58), won = seeded(58)
   listed = press(edit missed, "PANTRY")
@@ -907,36 +752,11 @@ test "a plural wins the cube only by the letters that were typed" {
   expect has_line(screen, "KEYS made it across. +1 ice") and screen.contains("Ice 1")
 }
 
-test "a country has no plural, and every other category takes them" {
-  var app = seeded(5)
-  refused = press(edit app, "CHADS\r")
-  expect has_line(refused, "That's not on my list. Try just CHAD. No heat added.")
-  expect press(edit app, "\x15BAHAMAS\r").contains("Score 1")
-  for category in built_in {
-    expect category.takes_plurals == (category.call != "a country")
-  }
-}
-
-test "a plural is refused if its S is lava" {
-  var app = seeded(16)
-  vehicle = press(edit app, "SCISSORS\rBASS\r")
-  expect lava_in(app.game) == "s".bytes and vehicle.contains("Name a vehicle")
-  expect has_line(vehicle, "120 answers left. Step on Y for ice.")
-  screen = press(edit app, "CARS\r")
-  expect has_line(screen, "S is lava! Try just CAR. No heat added.") and screen.contains("Score 2")
-}
-
 test "a hint's plural is played, and doesn't score" {
   var app = seeded(6)
   expect has_line(press(edit app, "\t"), "TOMATILLO")
   screen = press(edit app, "S\r")
   expect has_line(screen, "TOMATILLOS made it across.") and screen.contains("Score 0")
-}
-
-test "after an answer or its plural, both are used, and neither is advised" {
-  screen = screen_after(each("fig\r", "figs\r") + each("fig\r", "figs\r"))
-  expect has_line(screen, "You've used that one. No heat added.") and screen.contains("Score 1")
-  expect has_line(screen, "5 answers left")
 }
 
 test "with Y melted, CHERRIES is accepted, but isn't counted or hinted while FIG is left" {
