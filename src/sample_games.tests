@@ -3,6 +3,7 @@ import ./app { App }
 import ./categories { Category, built_in }
 import ./game { Game }
 import ./layout { Layout, Letter, alphabet }
+import ./plain_words { accepted_words }
 
 // Returns what `--seed` and `--layout` start.
 pub fn seeded(seed: Int, layout: Layout = :qwerty) -> App {
@@ -25,4 +26,9 @@ fn category_of(call: Str, answers: Str) -> Category {
 
 pub fn lava_in(game: Game) -> List<Letter> {
   alphabet.filter(key => game.keyboard.heat(key) == 100)
+}
+
+// Counts the built-in categories that can be answered, in a game where no plural has been played.
+pub fn categories_left(game: Game) -> Int {
+  built_in.count(category => not accepted_words(category, lava_in(game), game.used).is_empty())
 }

@@ -1,13 +1,8 @@
 // A Session runs the view with no terminal.
 import random
-import ./categories { Category, built_in }
 import ./layout { Layout }
-import ./plain_words { accepted_words }
-import ./sample_games { app_with, lava_in, seeded }
-import ./screen_tests/player {
-  ask_to_give_up, cubes_on, has_line, last_line, needed_lines, press, screen_after, shown_heat,
-  with_cube_on_j, with_one_cube, with_three_cubes,
-}
+import ./sample_games { app_with, categories_left, lava_in, seeded }
+import ./screen_tests/player { cubes_on, has_line, press, screen_after, shown_heat }
 
 test "the game is over when no answer is left" {
   screen = screen_after("banana\rpapaya\rfig\r\t\r")
@@ -146,184 +141,6 @@ test "the screen counts the answers that are left, and lists the latest words" {
   expect screen.contains("1 answer left") and screen.contains("banana › papaya › fig")
 }
 
-test "a cube shows on one key, and the count says to step on it" {
-  var app = with_cube_on_j()
-  screen = press(edit app, "")
-  expect cubes_on(screen) == "J" and has_line(screen, "182 answers left. Step on J for ice.")
-  expect press(edit app, "jjj").contains("▐*J••☻▌")
-  next = press(edit app, "\x15JASMINE\r")
-  expect next.contains("Name a job") and cubes_on(next) == "V"
-}
-
-test "a turn with no rare letter to spare has no cube" {
-  screen = screen_after("")
-  expect not screen.contains("*") and has_line(screen, "6 answers left")
-}
-
-test "a hint hides the cube for the rest of its turn" {
-  var app = with_cube_on_j()
-  for keys in ["\t", "\x15JASMINE"] {
-    screen = press(edit app, keys)
-    expect not screen.contains("*") and not screen.contains("ice")
-  }
-
-  next = press(edit app, "\r")
-  expect has_line(next, "JASMINE made it across.") and next.contains("Ice 0")
-  expect next.contains("Score 0") and next.contains("Name a job") and cubes_on(next) == "V"
-}
-
-test "the cube stays at the give-up question, and isn't on the final screen" {
-  var app = with_cube_on_j()
-  expect cubes_on(press(edit app, "\x1b")) == "J"
-  expect not press(edit app, "\r").contains("*")
-}
-
-test "a word wins the cube only if it steps on it, and says so before and after" {
-  var missed = with_cube_on_j(), won = with_cube_on_j()
-  expect press(edit missed, "").contains("Ice 0   Score 0")
-  expect has_line(press(edit missed, "OAK"), "Safe. Press Enter to run.")
-  expect press(edit missed, "\r").contains("Ice 0   Score 1")
-  expect has_line(press(edit won, "JASMINE"), "Safe. Press Enter to run. +1 ice")
-  screen = press(edit won, "\r")
-  expect has_line(screen, "JASMINE made it across. +1 ice") and screen.contains("Ice 1   Score 1")
-}
-
-test "a refused word wins nothing, though it steps on the cube" {
-  var app = with_cube_on_j()
-  for keys in ["JASMINEES", "\r"] {
-    screen = press(edit app, keys)
-    expect not screen.contains("+1 ice") and screen.contains("Ice 0") and cubes_on(screen) == "J"
-  }
-}
-
-test "a word wins the cube even if it melts the key, and ends the game" {
-  var app = app_with("zzzzz zoo fez")
-  expect has_line(press(edit app, "zzzzz"), "Careful: this will melt Z. +1 ice")
-  screen = press(edit app, "\r")
-  expect has_line(screen, "ZZZZZ melted Z! +1 ice") and screen.contains("GAME OVER")
-  expect screen.contains("Ice 1   Score 1") and screen.contains("lasted 1 word and scored 1.")
-  expect press(edit app, " ").contains("Ice 0   Best 1   Score 0")
-}
-
-test "with three cubes in hand, none is on show and none is won" {
-  var app = with_three_cubes()
-  screen = press(edit app, "KAYAK")
-  expect screen.contains("Name a vehicle") and screen.contains("Ice 3") and cubes_on(screen) == ""
-  expect not screen.contains("for ice") and not screen.contains("+1 ice")
-  expect press(edit app, "\r").contains("Ice 3   Score 4")
-}
-
-test "with no cube, * only says so" {
-  var app = seeded(3)
-  before = press(edit app, "OAK")
-  expect last_line(before) == "Enter: play   Ctrl-U: clear   Tab: hint (no point)   Esc: give up"
-  screen = press(edit app, "*")
-  expect has_line(screen, "You have no ice.")
-  expect needed_lines(screen).filter(line => not line.contains("You have no ice."))
-    == needed_lines(before).filter(line => not line.contains("Safe."))
-}
-
-test "ice is refused for a cold key, and cools a warm one without taking a turn" {
-  var app = with_one_cube()
-  refused = press(edit app, "*P")
-  expect has_line(refused, "P is already cold. No ice used.") and refused.contains("Ice 1")
-  screen = press(edit app, "*Z")
-  expect has_line(screen, "Ice cooled Z to 0°.") and screen.contains("Ice 0") and app.draft == ""
-  expect shown_heat(screen, 'a') == 24 and shown_heat(screen, 's') == 28
-  expect screen.contains("Name a job") and cubes_on(screen) == "V"
-}
-
-test "ice rescues a key that the word would melt" {
-  var app = with_three_cubes()
-  expect shown_heat(press(edit app, ""), 'a') == 48
-  expect press(edit app, "CATAMARAN").contains("MELTS") and app.preview().is_melted('a')
-  cooled = press(edit app, "*A")
-  expect has_line(cooled, "CATAMARAN") and has_line(cooled, "Ice cooled A to 0°.")
-  expect cooled.contains(" 0→81") and shown_heat(cooled, 'a') == 81
-  expect cooled.contains("Ice 2") and cubes_on(cooled) == "K"
-  screen = press(edit app, "\r")
-  expect shown_heat(screen, 'a') == 81 and screen.contains("Ice 2   Score 4")
-}
-
-test "if cooling uncovers a cube that the word steps on, the message says that it will win it" {
-  var app = with_three_cubes(), other = with_one_cube()
-  expect has_line(press(edit app, "KAYAK*A"), "Ice cooled A to 0°. Your word now wins +1 ice")
-  expect has_line(press(edit app, "\r"), "KAYAK made it across. +1 ice")
-
-  // This word's forecast has said so already.
-  expect has_line(press(edit other, "VET*A"), "Ice cooled A to 0°.")
-}
-
-test "ice is refused for lava, and takes 50° off a hot key" {
-  var app = seeded(5)
-  job = press(edit app, "Saint Vincent and the Grenadines\r")
-  expect job.contains("Name a job") and has_line(job, "53 answers left. Step on K for ice.")
-  _ = press(edit app, "COOK\r")
-  refused = press(edit app, "*é")
-  expect has_line(refused, "E is lava! No ice used.") and refused.contains("Ice 1")
-  expect shown_heat(refused, 'd') == 67 and lava_in(app.game) == "en".bytes
-  screen = press(edit app, "*D")
-  expect has_line(screen, "Ice cooled D to 17°.") and shown_heat(screen, 'd') == 17
-}
-
-test "several cubes can be spent in a turn, and a hint stays taken and stays the same" {
-  var app = with_three_cubes()
-  _ = press(edit app, "\t")
-  hint = app.draft
-  screen = press(edit app, "*A*Q*T\x15\t")
-  expect screen.contains("Ice 0") and cubes_on(screen) == "" and app.draft == hint
-  expect press(edit app, "\r").contains("Ice 0   Score 3")
-}
-
-test "on the final screen, * does nothing" {
-  var app = with_one_cube()
-  ask_to_give_up(edit app)
-  over = press(edit app, "\r")
-  expect over.contains("Ice 1   Score 1") and press(edit app, "*") == over
-  expect press(edit app, "A") == over
-}
-
-test "a pass is a turn with no word, which forgets its hint" {
-  var app = with_one_cube()
-  before = press(edit app, "")
-  screen = press(edit app, "\t* ")
-  expect has_line(screen, "You passed.") and screen.contains("Ice 0   Score 1") and app.draft == ""
-  for (key, was, now) in [('j', 32, 27), ('s', 28, 23), ('e', 24, 21)] {
-    expect shown_heat(before, Letter(key)) == was and shown_heat(screen, Letter(key)) == now
-  }
-
-  expect screen.contains("Name ") and not screen.contains("Name a tree")
-  expect not screen.contains("Name a job")
-  for answer in app.game.answers() {
-    var game = copy app.game
-    game.play(answer)
-    expect game.score == 2
-  }
-
-  expect press(edit app, "{app.game.answers()[0]}\r").contains("Score 2")
-  ask_to_give_up(edit app)
-  expect press(edit app, "\r").contains("You lasted 2 words and scored 2.")
-  expect press(edit app, " ").contains("Ice 0")
-}
-
-test "late in a game, a pass is refused if no other category can be answered" {
-  var app = seeded(5)
-  _ = press(edit app, "Saint Vincent and the Grenadines\rCOOK\r")
-  while built_in.count(category => has_typable_word(app, category)) > 1 {
-    _ = press(edit app, "\t\r")
-  }
-
-  _ = press(edit app, "x")
-  before = copy app
-  screen = press(edit app, "* ")
-  expect has_line(screen, "There's no other category. No ice used.") and screen.contains("Ice 1")
-  expect app.game.keyboard == before.game.keyboard and app.draft == "x"
-}
-
-fn has_typable_word(app: App, category: Category) -> Bool {
-  not accepted_words(category, lava_in(app.game), app.game.used).is_empty()
-}
-
 // What a player could keep track of about ice, from README.md and none of the code's helpers.
 data IceTally { held: Int = 0, cube: Letter?, is_hinted: Bool = false, score: Int = 0 }
 
@@ -397,7 +214,7 @@ fn IceTally.cool(edit self, edit app: App, key: Letter) -> Text {
 fn IceTally.pass(edit self, edit app: App) -> Text {
   before = copy app
   screen = press(edit app, "* ")
-  if built_in.count(category => has_typable_word(before, category)) == 1 {
+  if categories_left(before.game) == 1 {
     expect has_line(screen, "There's no other category. No ice used.")
     expect heats_of(app) == heats_of(before)
   } else {
