@@ -1,26 +1,6 @@
-// A Session runs the view with no terminal.
-import ./sample_games { app_with, seeded }
-import ./screen_tests/player { press, screen_after, shown_heat }
-
-test "the game is over when no answer is left" {
-  screen = screen_after("banana\rpapaya\rfig\r\t\r")
-  expect screen.contains("GAME OVER") and screen.contains("You lasted 4 words and scored 3.")
-  expect screen_after("banana\rpapaya\rfig\r\t\rmore\t\r") == screen
-}
-
-test "another game starts cold, with every word back, and the best score is kept" {
-  var app = app_with("fig kiwi")
-  screen = press(edit app, "fig\r\t\r ")
-  expect screen.contains("Best 1   Score 0") and screen.count(" 0° ") == 26
-  expect press(edit app, "fig\rkiwi\r").contains("scored 2. That's your best yet!")
-  expect press(edit app, " \t\r\t\r ").contains("Best 2   Score 0")
-}
-
-test "Tab types an answer, which doesn't score" {
-  screen = screen_after("banana\rpapaya\rfig\rxyz\t")
-  expect screen.contains("KIWI") and not screen.contains("XYZ") and screen.contains("won't score")
-  expect screen_after("fig\r\t\r").contains("Score 1")
-}
+// The course of a game: the answers that are counted, hints, the ending and the next game.
+import ../sample_games { app_with, seeded }
+import ./player { press, screen_after, shown_heat }
 
 test "the screen counts the answers that are left, and lists the latest words" {
   expect screen_after("").contains("6 answers left")
@@ -50,4 +30,24 @@ test "POLICE OFFICER and APPLE heat their keys" {
   screen = press(edit job, "police officer\r")
   expect shown_heat(screen, 'o') == 56 and shown_heat(screen, 'f') == 52
   expect shown_heat(press(edit snack, "APPLE\r"), 'p') == 44
+}
+
+test "Tab types an answer, which doesn't score" {
+  screen = screen_after("banana\rpapaya\rfig\rxyz\t")
+  expect screen.contains("KIWI") and not screen.contains("XYZ") and screen.contains("won't score")
+  expect screen_after("fig\r\t\r").contains("Score 1")
+}
+
+test "the game is over when no answer is left" {
+  screen = screen_after("banana\rpapaya\rfig\r\t\r")
+  expect screen.contains("GAME OVER") and screen.contains("You lasted 4 words and scored 3.")
+  expect screen_after("banana\rpapaya\rfig\r\t\rmore\t\r") == screen
+}
+
+test "another game starts cold, with every word back, and the best score is kept" {
+  var app = app_with("fig kiwi")
+  screen = press(edit app, "fig\r\t\r ")
+  expect screen.contains("Best 1   Score 0") and screen.count(" 0° ") == 26
+  expect press(edit app, "fig\rkiwi\r").contains("scored 2. That's your best yet!")
+  expect press(edit app, " \t\r\t\r ").contains("Best 2   Score 0")
 }
