@@ -288,7 +288,9 @@ test "all through a game with plurals, what's accepted and counted agrees with a
   check_plurals(built_in, each(0..3), answers_to_try: 3)
 }
 
-test "so it does where the lists and their plurals overlap, and Y melts" (seed: Int) {
+test "a game agrees with a list on paper where answers and plurals overlap, and Y melts" (
+  seed: Int,
+) {
   lists: List<Category> = [
     Category { call: "a tool", words: ["ax", "axe", "jimmy", "jimmie", "yyyyy", "hook", "hooks"] },
     Category { call: "an animal", words: ["fly", "axes", "yyyyy", "dodo", "hook", "jay", "bunny"] },
@@ -302,7 +304,7 @@ test "so it does where the lists and their plurals overlap, and Y melts" (seed: 
   check_plurals(lists, seed, answers_to_try: 7)
 }
 
-test "so it does with irregular plurals, as the keys of their singulars melt" (seed: Int) {
+test "a game agrees with a list on paper as the singulars of irregular plurals melt" (seed: Int) {
   lists: List<Category> = [
     Category {
       call: "a tool",
