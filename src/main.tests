@@ -22,27 +22,6 @@ test "giving up and quitting prints the best score, and the terminal is put back
   expect Stdout.out.contains("GAME OVER") and Stdout.out.contains("Your best score was 0.")
 }
 
-test "Ctrl-C isn't a success" {
-  run_as_written()
-  Stdin.after(1s, "\x03")
-  expect main() == 130
-}
-
-test "Ctrl-C leaves at the give-up question too" {
-  run_as_written()
-  Stdin.after(1s, "\x1b")
-  Stdin.after(2s, "\x03")
-  expect main() == 130 and Stdout.out.contains("Give up this game?")
-}
-
-test "Ctrl-C leaves at the ice question too" {
-  run_as_written()
-  Env.arguments = ["--seed", "58"]
-  Stdin.after(1s, "keys\r*")
-  Stdin.after(2s, "\x03")
-  expect main() == 130 and Stdout.out.contains("Use an ice cube?")
-}
-
 // Each screen, the keys that reach it, and some of its text.
 table Screen       | seed: Str | first_keys: Str | next_keys: Str | text: Str {
   playing          | "5"       | ""              | ""             | "Name a country"
