@@ -2,7 +2,6 @@
 import extra/term_ui as ui
 import extra/tui { Frame }
 import ../app { App }
-import ../everyday_words { shorter_lists }
 import ../layout { Letter, alphabet, capital }
 import ../sample_games { app_with, seeded }
 import ../view
@@ -34,13 +33,10 @@ pub fn ask_to_give_up(edit app: App) {
   expect press(edit app, "\x1b").contains("Give up this game?")
 }
 
-// Returns a game that calls a tree, a flower or an herb, with a cube on J.
-pub fn with_cube_on_j() -> App { App.new(Frozen.of(shorter_lists()), :qwerty, 3) }
-
-// Returns a game in which JASMINE has won a cube. A job is called, with a cube on V.
+// Returns `--seed 3` once FOXGLOVE has won a cube. A job is called, with a cube on J.
 pub fn with_one_cube() -> App {
-  var app = with_cube_on_j()
-  _ = press(edit app, "JASMINE\r")
+  var app = seeded(3)
+  _ = press(edit app, "FOXGLOVE\r")
   app
 }
 

@@ -121,20 +121,20 @@ test "no quick key after Esc but Ctrl-C leaves a game" {
 
 test "Enter, Esc and an arrow only cancel the ice question, and a paste doesn't" {
   var app = with_one_cube()
-  before = press(edit app, "VET")
+  before = press(edit app, "JUDGE")
   expect press(edit app, "*\r") == before and press(edit app, "*\x1b") == before
   ask_to_give_up(edit app)
   expect press(edit app, "*").contains("Use an ice cube?")
-  expect press(edit app, "\x1b[200~a\x1b[201~").contains("Use an ice cube?")
+  expect press(edit app, "\x1b[200~e\x1b[201~").contains("Use an ice cube?")
   expect press(edit app, "\x1b[A") == before
   expect press(edit app, "\r").contains("Ice 2   Score 2")
 }
 
 test "any key that doesn't spend ice only takes the question away, even with Alt" {
   var app = with_one_cube()
-  before = press(edit app, each("", "VET", "VETES\r"))
-  var others: List<Text> = ["ß", "🔥", "\x1b[3~", "\x1b[Z", "\x1b[E", "\x1b[97;9u"]
-  for quick in ["a", "é", " ", "*", "\r", "\t", "\x7f"] { others.push("\x1b{quick}") }
+  before = press(edit app, each("", "JUDGE", "JUDGEES\r"))
+  var others: List<Text> = ["ß", "🔥", "\x1b[3~", "\x1b[Z", "\x1b[E", "\x1b[101;9u"]
+  for quick in ["e", "é", " ", "*", "\r", "\t", "\x7f"] { others.push("\x1b{quick}") }
   for byte in 0..128 {
     if not u8(byte).is_letter() and byte != ' ' { others.push("{Char(u8(byte))}") }
   }

@@ -21,17 +21,17 @@ test "on the final screen, * does nothing" {
   ask_to_give_up(edit app)
   over = press(edit app, "\r")
   expect over.contains("Ice 1   Score 1") and press(edit app, "*") == over
-  expect press(edit app, "A") == over
+  expect press(edit app, "E") == over
 }
 
 test "ice is refused for a cold key, and cools a warm one without taking a turn" {
   var app = with_one_cube()
-  refused = press(edit app, "*P")
-  expect has_line(refused, "P is already cold. No ice used.") and refused.contains("Ice 1")
+  refused = press(edit app, "*Q")
+  expect has_line(refused, "Q is already cold. No ice used.") and refused.contains("Ice 1")
   screen = press(edit app, "*Z")
   expect has_line(screen, "Ice cooled Z to 0°.") and screen.contains("Ice 0") and app.draft == ""
-  expect shown_heat(screen, 'a') == 24 and shown_heat(screen, 's') == 28
-  expect screen.contains("Name a job") and cubes_on(screen) == "V"
+  expect shown_heat(screen, 'x') == 20 and shown_heat(screen, 's') == 8
+  expect screen.contains("Name a job") and cubes_on(screen) == "J"
 }
 
 test "ice is refused for lava, and takes 50° off a hot key" {
@@ -64,7 +64,7 @@ test "if cooling uncovers a cube that the word steps on, the message says that i
   expect has_line(press(edit app, "\r"), "KAYAK made it across. +1 ice")
 
   // This word's forecast has said so already.
-  expect has_line(press(edit other, "VET*A"), "Ice cooled A to 0°.")
+  expect has_line(press(edit other, "JUDGE*O"), "Ice cooled O to 0°.")
 }
 
 test "several cubes can be spent in a turn, and a hint stays taken and stays the same" {
@@ -81,7 +81,7 @@ test "a pass is a turn with no word, which forgets its hint" {
   before = press(edit app, "")
   screen = press(edit app, "\t* ")
   expect has_line(screen, "You passed.") and screen.contains("Ice 0   Score 1") and app.draft == ""
-  for (key, was, now) in [('j', 32, 27), ('s', 28, 23), ('e', 24, 21)] {
+  for (key, was, now) in [('o', 44, 37), ('f', 28, 23), ('e', 20, 17)] {
     expect shown_heat(before, Letter(key)) == was and shown_heat(screen, Letter(key)) == now
   }
 

@@ -129,7 +129,9 @@ test "an accented letter does just what its plain letter does, on every screen" 
 }
 
 test "an accented letter cools its plain letter's key" {
-  app = with_one_cube()
+  // A, N and U are cold until JANITOR is played.
+  var app = with_one_cube()
+  _ = press(edit app, each("", "JANITOR\r"))
   for (plain, accented) in accents {
     var with_plain = copy app
     expected = press(edit with_plain, "*{plain}")

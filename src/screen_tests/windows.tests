@@ -80,17 +80,17 @@ test "a window of 18 or 19 rows shows the whole keyboard, and names the keys" {
 
 test "a window of 18 rows has room for ice" {
   var app = with_one_cube()
-  typed = press(edit app, "VET", (80, 18))
+  typed = press(edit app, "JUDGE", (80, 18))
   asked = press(edit app, "*", (80, 18))
   expect last_line(typed) == "Enter: play   *: use ice   Tab: hint (no point)   Esc: give up"
   expect last_line(asked) == "Letter: cool that key   Space: pass   Any other key: cancel"
   expect has_line(asked, "Use an ice cube?")
   for screen in [typed, asked] {
-    expect screen.contains("Ice 1") and has_line(screen, "Name a job") and has_line(screen, "VET")
+    expect screen.contains("Ice 1") and has_line(screen, "Name a job") and has_line(screen, "JUDGE")
     expect screen.count("▗▄▄▄▄▄▖") == 26 and screen.count("▝▀▀▀▀▀▘") == 26
-    expect screen.contains("▐*V  •▌")
-      and screen.contains("▐ 0→20▌")
-      and shown_heat(screen, 'v') == 20
+    expect screen.contains("▐*J  •▌")
+      and screen.contains("▐ 0→24▌")
+      and shown_heat(screen, 'j') == 24
   }
 }
 

@@ -1,14 +1,14 @@
 // When a cube is on show, and which words win it.
-import ../sample_games { app_with }
-import ./player { cubes_on, has_line, press, screen_after, with_cube_on_j, with_three_cubes }
+import ../sample_games { app_with, seeded }
+import ./player { cubes_on, has_line, press, screen_after, with_three_cubes }
 
 test "a cube shows on one key, and the count says to step on it" {
-  var app = with_cube_on_j()
+  var app = seeded(3)
   screen = press(edit app, "")
-  expect cubes_on(screen) == "J" and has_line(screen, "182 answers left. Step on J for ice.")
-  expect press(edit app, "jjj").contains("▐*J••☻▌")
-  next = press(edit app, "\x15JASMINE\r")
-  expect next.contains("Name a job") and cubes_on(next) == "V"
+  expect cubes_on(screen) == "X" and has_line(screen, "191 answers left. Step on X for ice.")
+  expect press(edit app, "xxx").contains("▐*X••☻▌")
+  next = press(edit app, "\x15FOXGLOVE\r")
+  expect next.contains("Name a job") and cubes_on(next) == "J"
 }
 
 test "a turn with no rare letter to spare has no cube" {
@@ -17,38 +17,38 @@ test "a turn with no rare letter to spare has no cube" {
 }
 
 test "a hint hides the cube for the rest of its turn" {
-  var app = with_cube_on_j()
-  for keys in ["\t", "\x15JASMINE"] {
+  var app = seeded(3)
+  for keys in ["\t", "\x15FOXGLOVE"] {
     screen = press(edit app, keys)
     expect not screen.contains("*") and not screen.contains("ice")
   }
 
   next = press(edit app, "\r")
-  expect has_line(next, "JASMINE made it across.") and next.contains("Ice 0")
-  expect next.contains("Score 0") and next.contains("Name a job") and cubes_on(next) == "V"
+  expect has_line(next, "FOXGLOVE made it across.") and next.contains("Ice 0")
+  expect next.contains("Score 0") and next.contains("Name a job") and cubes_on(next) == "J"
 }
 
 test "the cube stays at the give-up question, and isn't on the final screen" {
-  var app = with_cube_on_j()
-  expect cubes_on(press(edit app, "\x1b")) == "J"
+  var app = seeded(3)
+  expect cubes_on(press(edit app, "\x1b")) == "X"
   expect not press(edit app, "\r").contains("*")
 }
 
 test "a word wins the cube only if it steps on it, and says so before and after" {
-  var missed = with_cube_on_j(), won = with_cube_on_j()
+  var missed = seeded(3), won = seeded(3)
   expect press(edit missed, "").contains("Ice 0   Score 0")
   expect has_line(press(edit missed, "OAK"), "Safe. Press Enter to run.")
   expect press(edit missed, "\r").contains("Ice 0   Score 1")
-  expect has_line(press(edit won, "JASMINE"), "Safe. Press Enter to run. +1 ice")
+  expect has_line(press(edit won, "FOXGLOVE"), "Safe. Press Enter to run. +1 ice")
   screen = press(edit won, "\r")
-  expect has_line(screen, "JASMINE made it across. +1 ice") and screen.contains("Ice 1   Score 1")
+  expect has_line(screen, "FOXGLOVE made it across. +1 ice") and screen.contains("Ice 1   Score 1")
 }
 
 test "a refused word wins nothing, though it steps on the cube" {
-  var app = with_cube_on_j()
-  for keys in ["JASMINEES", "\r"] {
+  var app = seeded(3)
+  for keys in ["FOXGLOVEES", "\r"] {
     screen = press(edit app, keys)
-    expect not screen.contains("+1 ice") and screen.contains("Ice 0") and cubes_on(screen) == "J"
+    expect not screen.contains("+1 ice") and screen.contains("Ice 0") and cubes_on(screen) == "X"
   }
 }
 
