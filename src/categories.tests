@@ -1,5 +1,4 @@
 import ./app { App }
-import ./everyday_words { everyday_answers }
 
 test "every answer is two or more plain letters, and is listed once in its category" {
   for category in built_in {
@@ -66,6 +65,21 @@ test "short names and full names are answers of their own" {
   expect refused("something in a home", "TV") == []
   expect refused("a dish or a snack", "French fries") == []
 }
+
+// Everyday answers by category, as a player would type them.
+const everyday_answers: Map<Text, Text> = Map.of_pairs([
+  (
+    "a job",
+    "flight attendant, mail carrier, police officer, security guard, social worker, truck driver",
+  ),
+  (
+    "a tree, a flower or an herb",
+    "apple tree, chive, cilantro, marjoram, oak tree, palm tree, peppermint, pine tree, tarragon",
+  ),
+  ("a dish or a snack", "apple, banana, fried chicken, fried rice, mac and cheese"),
+  ("something in a home", "bathroom, bedroom, garage, kitchen, living room"),
+  ("an animal", "bald eagle, grizzly bear, killer whale, sea turtle"),
+])
 
 test "everyday answers score" {
   for call, names in everyday_answers { expect refused(call, names) == [] }

@@ -1,5 +1,4 @@
 import ./categories { built_in }
-import ./everyday_words { shorter_lists }
 import ./plain_words { accepted_words, is_free, plain_plurals }
 import ./sample_games { game_of, lava_in, seeded }
 
@@ -200,9 +199,9 @@ fn record_of(take game: Game) -> Text {
   "{game.used.join(" ")}\n{game.score}\n{heats}"
 }
 
-// These were recorded before there was any ice.
-test "if no ice is spent, a seed gives the game that it always did" {
-  game = Game.new(Frozen.of(shorter_lists()), :qwerty, 4)
+// A seed's hints depend on the lists, so a change to src/words/ can call for a new recording.
+test "a seeded game and its rematch go as they were recorded" {
+  game = seeded(4).game
   expect record_of(game) == """
     teal wrench washer zeppelin sari zoologist roti zucchini fly vanuatu ulna wushu maracas tv lynx
     7
@@ -210,9 +209,9 @@ test "if no ice is spent, a seed gives the game that it always did" {
     """
 
   expect record_of(game.rematch()) == """
-    england yellow syrup wrench plasterer zucchini tanktop yoga harmonica wok pug tuktuk birch wrist pump spy lynx fly
-    9
-    [46, 16, 20, 53, 100, 29, 25, 36, 8, 17, 16, 67, 10, 40, 34, 52, 14, 97, 66, 45, 26, 6, 61, 14, 41, 15]
+    england yellow sushi wrench policeofficer zucchini sock yoga harp wall puppy yawl ash tummy tux van rug stuntman arm yak synth
+    10
+    [25, 19, 68, 61, 100, 65, 28, 46, 70, 32, 36, 72, 10, 44, 82, 44, 10, 67, 54, 22, 38, 22, 58, 22, 26, 10]
     """
 }
 
