@@ -71,18 +71,23 @@ pub fn cubes_on(screen: Str) -> Text {
   keys.map(key => "{capital(key)}").join("")
 }
 
-// Reads a key's last number off the screen, as a player would. It's none for lava, or for a key
-// that is about to be.
-pub fn shown_heat(screen: Str, key: Letter) -> Int? {
+// Returns what a key shows under its letter, such as 20°, 0→44 or MELTS. Lava shows nothing.
+pub fn reading_on(screen: Str, key: Letter) -> Text? {
   lines = without_cube(screen).lines()
   for row, line in lines {
     (left, some(_)) = line.cut_text("▐ {capital(key)}") else continue
     start = left.char_count() + 1
     face = lines[row + 1].char_list()[start..start + 5].map(char => "{char}").join("")
-    if face == "MELTS" { return none }
-    number = face.cut_text("→").1 else face.replace("°", "")
-    return number.trim().to_int() else panic("a key shows {face}")
+    return face.trim()
   }
 
   none
+}
+
+// Returns the last number on a key. It's none for lava, or for a key that is about to be.
+pub fn shown_heat(screen: Str, key: Letter) -> Int? {
+  reading = try reading_on(screen, key)
+  if reading == "MELTS" { return none }
+  number = reading.cut_text("→").1 else reading.replace("°", "")
+  number.to_int() else panic("a key shows {reading}")
 }

@@ -89,6 +89,22 @@ test "KNIVES in a home uses up KNIFE as a tool, however it's spelled, but not PE
   expect press(edit app, "\x15PENKNIVES\r").contains("Score 2")
 }
 
+test "GLASSES in a home uses up GLASSES to wear" {
+  var app = seeded(77)
+  expect has_line(press(edit app, ""), "Name something in a home")
+  next = press(edit app, "GLASSES\r")
+  expect next.contains("Score 1") and has_line(next, "Name something to wear")
+  expect has_line(press(edit app, "GLASSES\r"), "You've used that one. No heat added.")
+}
+
+test "HEELS to wear leaves HEEL as a part of the body" {
+  var app = seeded(360)
+  expect has_line(press(edit app, ""), "Name something to wear")
+  next = press(edit app, "HEELS\r")
+  expect next.contains("Score 1") and has_line(next, "Name a part of the body")
+  expect press(edit app, "HEEL\r").contains("Score 2")
+}
+
 test "with U melted, MICE is accepted and MOUSE isn't" {
   var app = seeded(115)
   animal = press(edit app, "MUUMUU\rAUBURN\r")

@@ -4,7 +4,7 @@ import extra/term_ui as ui
 import ../cells { styles_of }
 import ../layout { Layout, alphabet }
 import ../sample_games { app_with, lava_in, seeded }
-import ./player { has_line, press, render, render_frame, screen_after, shown_heat }
+import ./player { has_line, press, reading_on, render, render_frame, screen_after, shown_heat }
 
 test "the first screen calls a category over a cold keyboard" {
   screen = screen_after("")
@@ -22,6 +22,13 @@ test "the runner leaves footprints, and nothing is forecast until the word is an
   screen = screen_after("banan")
   expect screen.contains("▐ B  •▌▐ N •☻▌") and screen.contains("▐ A ••▌")
   expect screen.contains("Not an answer yet") and not screen.contains("→")
+}
+
+test "a key shows at most three marks, though every press heats it" {
+  var app = seeded(115)
+  screen = press(edit app, "MUUMUU")
+  expect screen.contains("▐ U••☻▌") and reading_on(screen, 'u') == "0→80"
+  expect screen.contains("▐ M ••▌") and reading_on(screen, 'm') == "0→40"
 }
 
 test "an answer shows each key's new heat before it's played" {

@@ -107,6 +107,14 @@ test "after answering no, a key does the same however soon it follows the Esc" {
   }
 }
 
+test "Esc with a quick O and M is the keypad's Enter, which plays a word or gives up" {
+  var app = seeded(5)
+  expect press(edit app, "PERU\x1bOM").contains("PERU made it across.")
+  ask_to_give_up(edit app)
+  over = press(edit app, "\x1bOM")
+  expect has_line(over, "GAME OVER") and has_line(over, "You lasted 1 word and scored 1.")
+}
+
 test "no quick key after Esc but Ctrl-C leaves a game" {
   var first = app_with("fig kiwi")
   _ = press(edit first, each("", "\x1b"))

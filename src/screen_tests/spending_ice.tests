@@ -2,8 +2,8 @@
 import ../layout { Letter }
 import ../sample_games { categories_left, lava_in, seeded }
 import ./player {
-  ask_to_give_up, cubes_on, has_line, last_line, needed_lines, press, shown_heat, with_one_cube,
-  with_three_cubes,
+  ask_to_give_up, cubes_on, has_line, last_line, needed_lines, press, reading_on, shown_heat,
+  with_one_cube, with_three_cubes,
 }
 
 test "with no cube, * only says so" {
@@ -32,6 +32,14 @@ test "ice is refused for a cold key, and cools a warm one without taking a turn"
   expect has_line(screen, "Ice cooled Z to 0°.") and screen.contains("Ice 0") and app.draft == ""
   expect shown_heat(screen, 'x') == 20 and shown_heat(screen, 's') == 8
   expect screen.contains("Name a job") and cubes_on(screen) == "J"
+}
+
+test "ice is refused for a key that's cold now, though the word would warm it" {
+  var app = with_one_cube()
+  expect reading_on(press(edit app, "ACTOR"), 'a') == "0→20"
+  screen = press(edit app, "*A")
+  expect has_line(screen, "A is already cold. No ice used.") and has_line(screen, "ACTOR")
+  expect reading_on(screen, 'a') == "0→20" and screen.contains("Ice 1")
 }
 
 test "ice is refused for lava, and takes 50° off a hot key" {

@@ -1,6 +1,6 @@
 // The course of a game: the answers that are counted, hints, the ending and the next game.
 import ../sample_games { app_with, seeded }
-import ./player { press, screen_after, shown_heat }
+import ./player { has_line, press, screen_after, shown_heat }
 
 test "the screen counts the answers that are left, and lists the latest words" {
   expect screen_after("").contains("6 answers left")
@@ -42,6 +42,17 @@ test "the game is over when no answer is left" {
   screen = screen_after("banana\rpapaya\rfig\r\t\r")
   expect screen.contains("GAME OVER") and screen.contains("You lasted 4 words and scored 3.")
   expect screen_after("banana\rpapaya\rfig\r\t\rmore\t\r") == screen
+}
+
+test "hints alone play a whole game, which scores nothing" {
+  var app = seeded(4)
+  while app.phase is :playing { _ = press(edit app, "\t\r") }
+  expect app.game.used.join(" ")
+    == "teal maul washer cutter poncho journalist quesadilla "
+      + "bellpepper fish burundi womb jogging synth tv"
+  over = press(edit app, "")
+  expect has_line(over, "No answer is left that these keys can type.")
+  expect has_line(over, "You lasted 14 words and scored 0.")
 }
 
 test "another game starts cold, with every word back, and the best score is kept" {

@@ -65,6 +65,17 @@ test "a window shows every key or asks to be enlarged, on every layout" {
   }
 }
 
+test "with six rows, the request to enlarge the window replaces the title and the score" {
+  var app = seeded(5)
+  request = "Enlarge the window to see the keys."
+  seven = press(edit app, "PERU\r", (80, 7))
+  expect last_line(seven).starts_with(request)
+  expect seven.contains("THE KEYBOARD IS LAVA") and seven.contains("Score 1")
+  six = press(edit app, "", (80, 6))
+  expect six.lines()[0].trim() == request
+  expect not six.contains("THE KEYBOARD IS LAVA") and not six.contains("Score")
+}
+
 test "a window of 18 or 19 rows shows the whole keyboard, and names the keys" {
   (chosen, size) =
     each((Layout.qwerty, (80, 18)), (Layout.qwerty, (80, 19)), (Layout.dvorak, (75, 18)))
@@ -114,6 +125,20 @@ test "on every screen, a window that shows the keyboard has all that a tall one 
 
 test "a draft that's wider than the screen shows its end" {
   expect screen_after("x".repeat(200) + "end").contains("XXEND")
+}
+
+test "a message that's wider than the window is cut short" {
+  var app = seeded(5)
+  _ = press(edit app, "Saint Vincent and the Grenadiness\r")
+  advice = "That's not on my list. Try just SAINTVINCENTANDTHEGRENADINES."
+  expect has_line(press(edit app, "", (76, 24)), "{advice} No heat added.")
+  expect has_line(press(edit app, "", (75, 24)), "{advice} No heat adde…")
+}
+
+test "a window of fewer than 20 rows has no list of latest words" {
+  var app = seeded(5)
+  expect has_line(press(edit app, "PERU\r", (80, 20)), "peru")
+  for rows in 1..20 { expect not press(edit app, "", (80, rows)).contains("peru") }
 }
 
 // The list of latest words is on the row below the keyboard, which has 12 rows.

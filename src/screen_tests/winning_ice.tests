@@ -1,6 +1,6 @@
 // When a cube is on show, and which words win it.
 import ../sample_games { app_with, seeded }
-import ./player { cubes_on, has_line, press, screen_after, with_three_cubes }
+import ./player { cubes_on, has_line, press, reading_on, screen_after, with_three_cubes }
 
 test "a cube shows on one key, and the count says to step on it" {
   var app = seeded(3)
@@ -9,6 +9,19 @@ test "a cube shows on one key, and the count says to step on it" {
   expect press(edit app, "xxx").contains("▐*X••☻▌")
   next = press(edit app, "\x15FOXGLOVE\r")
   expect next.contains("Name a job") and cubes_on(next) == "J"
+}
+
+test "FOXGLOVE previews its heat, and wins a point and the first cube" {
+  var app = seeded(3)
+  first = press(edit app, "")
+  expect has_line(first, "Name a tree, a flower or an herb")
+  expect has_line(first, "191 answers left. Step on X for ice.")
+  typed = press(edit app, "FOXGLOVE")
+  expect reading_on(typed, 'o') == "0→44" and reading_on(typed, 'x') == "0→20"
+  expect has_line(typed, "Safe. Press Enter to run. +1 ice")
+  next = press(edit app, "\r")
+  expect has_line(next, "FOXGLOVE made it across. +1 ice") and next.contains("Ice 1   Score 1")
+  expect has_line(next, "Name a job") and has_line(next, "264 answers left. Step on J for ice.")
 }
 
 test "a turn with no rare letter to spare has no cube" {
