@@ -124,40 +124,66 @@ pub fn handle(edit app: App, event: Event) -> Bool {
   // On every screen, Ctrl-C straight after Esc quits, and is marked as an interruption.
   claim if event is :key(:char('c'), :ctrl_alt) { app.is_interrupted and ui.quit called }
 
+  is_taken = match app.phase {
+    :playing => event is :key(key, mods) and handle_in_play(edit app, key, mods)
+    :asking_to_give_up => answer_give_up_question(edit app, event)
+    :asking_to_use_ice => answer_ice_question(edit app, event)
+    :over => handle_on_final_screen(edit app, event)
+  }
+
+  // This comes last, as the library's own Ctrl-C does, so that every key ends a question.
   if hides_ctrl_c(event) {
     app.interrupt()
     ui.quit()
   }
 
-  if app.phase is :asking_to_use_ice { return answer_ice_question(edit app, event) }
+  is_taken
+}
 
-  // A key that the library can't name, such as the keypad's 5, answers no like any other.
-  if app.phase is :asking_to_give_up and event is :unknown(_) { app.keep_playing() }
+// Returns whether the key was taken.
+fn handle_in_play(edit app: App, key: tui.Key, mods: Mods) -> Bool {
+  proved require app.phase is :playing
 
-  :key(key, sent_mods) = event else return false
-  var mods = sent_mods
-  if app.phase is :asking_to_give_up and (mods.has_alt or key is not :enter | :escape) {
-    app.keep_playing()
-    if mods.has_alt { mods = without_esc(mods) }
-  }
-
-  match (app.phase, key, mods) {
-    (:playing, :char('*'), :plain) => app.ask_to_use_ice()
-    (:playing, :char(char), :plain) => app.type_char(char)
-    (:playing, :backspace, _) | (:playing, :char('h'), :ctrl) => app.erase_letter()
-    (:playing, :char('u' | 'w'), :ctrl) => app.erase_word()
-    (:playing, :enter, _) if not mods.has_alt => app.submit()
-    (:playing, :tab, _) if not mods.has_alt => app.ask_for_hint()
-    (:playing, :escape, _) => app.ask_to_give_up()
-    (:asking_to_give_up, :enter, _) => app.give_up()
-    (:asking_to_give_up, :escape, _) => app.keep_playing()
-    // Not Enter, since a second one after the last word would skip the score.
-    (:over, :char(' '), :plain) => app.play_again()
-    (:over, :escape, _) => ui.quit()
+  match (key, mods) {
+    (:char('*'), :plain) => app.ask_to_use_ice()
+    (:char(char), :plain) => app.type_char(char)
+    (:backspace, _) | (:char('h'), :ctrl) => app.erase_letter()
+    (:char('u' | 'w'), :ctrl) => app.erase_word()
+    (:enter, _) if not mods.has_alt => app.submit()
+    (:tab, _) if not mods.has_alt => app.ask_for_hint()
+    (:escape, _) => app.ask_to_give_up()
     else => return false
   }
 
   true
+}
+
+// Returns whether the event was taken.
+fn answer_give_up_question(edit app: App, event: Event) -> Bool {
+  proved require app.phase is :asking_to_give_up
+
+  match event {
+    :key(:enter, mods) if not mods.has_alt => app.give_up()
+    :key(:escape, mods) if not mods.has_alt => app.keep_playing()
+    // Any other key answers no, and then does its job. With Alt, the Esc before it was the answer.
+    :key(key, mods) => {
+      app.keep_playing()
+      return handle_in_play(edit app, key, if mods.has_alt { without_esc(mods) } else { mods })
+    }
+    // A key that the library can't name, such as the keypad's 5, answers no too.
+    :unknown(_) => {
+      app.keep_playing()
+      return false
+    }
+    else => return false
+  }
+
+  true
+}
+
+// Of the modifiers that a key had before Esc was joined to it, only Ctrl matters here.
+fn without_esc(mods: Mods) -> Mods {
+  if mods.has_ctrl { :ctrl } else { :plain }
 }
 
 // Returns whether the event was taken. A key that cancels isn't, so that Ctrl-C still leaves.
@@ -177,9 +203,18 @@ fn answer_ice_question(edit app: App, event: Event) -> Bool {
   true
 }
 
-// Of the modifiers that a key had before Esc was joined to it, only Ctrl matters here.
-fn without_esc(mods: Mods) -> Mods {
-  if mods.has_ctrl { :ctrl } else { :plain }
+// Returns whether the event was taken.
+fn handle_on_final_screen(edit app: App, event: Event) -> Bool {
+  proved require app.phase is :over
+
+  match event {
+    // Not Enter, since a second one after the last word would skip the score.
+    :key(:char(' '), :plain) => app.play_again()
+    :key(:escape, _) => ui.quit()
+    else => return false
+  }
+
+  true
 }
 
 // The library leaves at Ctrl-C, but not if a quick Esc has made it part of another key. That's
