@@ -2,7 +2,7 @@
 import extra/term_ui as ui
 import extra/tui { Event, Mods }
 import ./app { App, letter_of }
-import ./layout { Letter }
+import ./control_rules { Input }
 
 const ctrl_c: u8 = 0x03
 
@@ -11,115 +11,30 @@ const ctrl_c: u8 = 0x03
 // A terminal sends Esc and a quick second key just as it sends that key with Alt, and in tmux half
 // a second is quick. So a key with Alt is read in whichever way can't cost the player anything.
 pub fn handle(edit app: App, event: Event) -> Bool {
-  spec may_follow_esc = event is :key(_, held) and held.has_alt
-  spec was_asking = (old app).phase is :asking_to_give_up
-  spec is_press = event is :key(_, _) | :unknown(_)
-  spec is_in_play = if was_asking {
-    may_follow_esc or event is not :key(:enter | :escape, _)
-  } else {
-    (old app).phase is :playing and not may_follow_esc
-  }
+  spec input = Input { app: old app, event }
 
-  spec is_turn =
-    is_in_play and event is :key(:enter, _) and (old app).game.is_answer((old app).draft)
-  spec is_rematch = (old app).phase is :over and event is :key(:char(' '), :plain)
-  spec is_giving_up = was_asking and event is :key(:enter, _) and not may_follow_esc
-  spec was_offering_ice = (old app).phase is :asking_to_use_ice
-  spec letter = if event is :key(:char(typed), :plain) { letter_of(typed) } else { none }
-  spec is_cooling = was_offering_ice and letter is some(chosen) and (old app).game.can_cool(chosen)
-  spec is_passing =
-    was_offering_ice and event is :key(:char(' '), :plain) and (old app).game.can_pass()
+  claim input.enter_plays_as_previewed(app)
+  claim input.heat_comes_from_typed_letters(app)
+  claim input.only_tab_hints(app)
+  claim input.hint_prefers_listed_spelling(app)
 
-  // Enter plays and scores an answer, and leaves the heat and the ice that were previewed.
-  claim if is_turn {
-    app.game.used == (old app).game.used + [(old app).draft]
-      and app.game.keyboard == (old app).preview()
-      and app.game.ice == (old app).game.ice + (if (old app).wins_cube() { 1 } else { 0 })
-      and app.game.score
-        == (old app).game.score + (if (old app).game.has_taken_hint { 0 } else { 1 })
-  }
+  claim input.star_offers_held_ice(app)
+  claim input.only_star_offers_ice(app)
+  claim input.letter_cools_its_key(app)
+  claim input.space_passes(app)
+  claim input.any_key_ends_ice_question(app)
+  claim input.ice_does_no_harm(app)
+  claim input.no_cube_is_wasted(app)
 
-  // That heat comes from the letters that were typed, even if the answer is listed another way.
-  claim if is_turn {
-    app.game.keyboard == (old app).game.keyboard.after((old app).draft)
-  }
+  claim input.give_up_question_lasts_one_key(app)
+  claim input.enter_gives_up_when_asked(app)
+  claim input.only_giving_up_ends_game_early(app)
+  claim input.rematch_starts_fresh(app)
 
-  // At "Use an ice cube?", a letter cools its key for one cube, unless that's melted or cold.
-  claim if is_cooling and letter is some(chosen) { app.game.has_cooled(chosen, (old app).game) }
-
-  // There Space passes for one cube, unless no other category can be answered.
-  claim if is_passing { app.game.has_passed((old app).game) and app.draft.is_empty() }
-
-  // Any key ends that question, and only a pass touches the word.
-  claim if was_offering_ice and is_press {
-    app.phase is :playing and (is_passing or app.draft == (old app).draft)
-  }
-
-  // Spending ice never melts a key, brings one back or ends the game.
-  claim if was_offering_ice {
-    app.game.keyboard.has_same_lava((old app).game.keyboard) and app.phase is not :over
-  }
-
-  // A cube is lost only for a key that got cooler or a category that was passed.
-  claim if app.game.ice < (old app).game.ice and not is_rematch {
-    app.game.ice == (old app).game.ice - 1
-      and (is_passing
-        or (letter is some(chosen)
-          and app.game.keyboard.heat(chosen) < (old app).game.keyboard.heat(chosen)))
-  }
-
-  // No other key changes the heat, the ice, the used words, the category or the score.
-  claim if not is_turn and not is_cooling and not is_passing and not is_rematch {
-    app.game.is_same_turn((old app).game)
-  }
-
-  // Space starts a cold game, and no key loses the best score or invents one.
-  claim if is_rematch { app.game.is_fresh() }
-  claim app.best() == max((old app).best(), app.game.score)
-
-  // Tab types an answer and forfeits its point, which no other key does.
-  claim if is_in_play and event is :key(:tab, _) {
-    app.game.is_answer(app.draft) and app.game.has_taken_hint
-  } else {
-    (old app).game.has_taken_hint or not app.game.has_taken_hint
-  }
-
-  // It types a listed spelling whenever one would be accepted.
-  claim if is_in_play and event is :key(:tab, _) and (old app).game.has_listed_answer() {
-    app.game.is_listed_answer(app.draft)
-  }
-
-  // Within a game, no key brings back one that has melted.
-  claim every key: Letter {
-    if (old app).game.keyboard.is_melted(key) and not is_rematch {
-      app.game.keyboard.is_melted(key)
-    }
-  }
-
-  // While there's an answer, the only way to end the game is Esc and then Enter.
-  claim if (old app).phase is not :over and not is_giving_up {
-    (app.phase is :over) == app.game.is_exhausted()
-  }
-
-  claim if is_giving_up { app.phase is :over }
-
-  // The question is up from the Esc that asks it until the very next key, whatever that is.
-  claim if is_press {
-    (app.phase is :asking_to_give_up)
-      == (event is :key(:escape, _) and (is_in_play or (old app).phase is :playing))
-  }
-
-  // So is "Use an ice cube?", from a * that's pressed with a cube in hand.
-  claim if is_press and app.phase is :asking_to_use_ice {
-    is_in_play and event is :key(:char('*'), _)
-  }
-
-  claim if is_in_play and event is :key(:char('*'), :plain) {
-    (app.phase is :asking_to_use_ice) == (app.game.ice > 0)
-  }
-
-  // A paste or a click changes nothing.
-  claim if not is_press { identical(app, old app) }
+  claim input.other_keys_keep_the_turn(app)
+  claim input.lava_stays(app)
+  claim input.best_score_is_kept(app)
+  claim input.paste_or_click_changes_nothing(app)
 
   // On every screen, Ctrl-C straight after Esc quits, and is marked as an interruption.
   claim if event is :key(:char('c'), :ctrl_alt) { app.is_interrupted and ui.quit called }
