@@ -1,17 +1,14 @@
-// What the screen shows.
+// Lays out the screen.
 import extra/term_ui as ui
-import extra/tui { Style, display_width }
-import ./app { App, Notice, Phase }
+import extra/tui { Style }
+import ./app { App }
 import ./controls
 import ./floor
-import ./game { IceRefusal, Refusal }
-import ./ice { max_ice }
-import ./layout { Letter, alphabet, capital }
+import ./layout { Letter, alphabet }
+import ./messages { Message }
 
 const lava_beat = 200ms
-const trail_words = 5
 const prompt_rows = 5  // The last is always blank.
-const enlarge_request = "Enlarge the window to see the keys."
 
 const title_style = Style { color: :numbered(202), bold: true }
 const strong = Style { bold: true }
@@ -36,26 +33,23 @@ fn draw(app: App, columns: Size, rows: Size) {
   prompt_height = if is_tight { prompt_rows - 1 } else { prompt_rows }
 
   // If the header and the prompt would fill the window, the floor has no row to ask for more in.
-  if rows <= 1 + prompt_rows { ui.label(enlarge_request, style: caution) } else { header(app) }
+  if rows <= 1 + prompt_rows {
+    ui.label(messages.enlarge_request, style: caution)
+  } else {
+    header(app)
+  }
+
   ui.spacer()
   ui.column(height: :fixed(prompt_height), () => match app.phase {
     :playing | :asking_to_use_ice => prompt(app)
-    :asking_to_give_up => centered("Give up this game?", caution)
+    :asking_to_give_up => centered(messages.give_up_question, caution)
     :over => outcome(app)
   })
 
   floor_view(app)
-  if not is_tight { centered(trail(app.game.used, columns), faint) }
+  if not is_tight { centered(messages.trail(app.game.used, columns), faint) }
   ui.spacer()
-  centered(key_help(app.phase, app.game.ice > 0), faint)
-}
-
-table key_help(phase: Phase, has_ice: Bool) -> Str {
-  :playing           | false => "Enter: play   Ctrl-U: clear   Tab: hint (no point)   Esc: give up"
-  :playing           | true  => "Enter: play   *: use ice   Tab: hint (no point)   Esc: give up"
-  :asking_to_give_up | _     => "Enter: give up   Any other key: keep playing"
-  :asking_to_use_ice | _     => "Letter: cool that key   Space: pass   Any other key: cancel"
-  :over              | _     => "Space: play again   Esc: quit"
+  centered(messages.key_help(app.phase, app.game.ice > 0), faint)
 }
 
 fn header(app: App) {
@@ -85,45 +79,32 @@ fn floor_view(app: App) {
       frame.put_frame((frame.columns - picture.columns) / 2, 0, picture)
     } else {
       // Part of a keyboard could hide the very key that's about to melt.
-      frame.put(1, 0, enlarge_request, caution)
+      frame.put(1, 0, messages.enlarge_request, caution)
     }
   })
 }
 
 fn prompt(app: App) {
-  category = app.game.category() else panic("a game that's being played asks for something")
-  centered("Name {category.call}", strong)
-  centered(answers_left(app), faint)
+  centered(messages.call(app), strong)
+  centered(messages.answers_left(app), faint)
   draft_line(app)
-  if app.phase is :asking_to_use_ice {
-    centered("Use an ice cube?", caution)
-  } else if app.notice is some(notice) {
-    notice_line(app, notice)
-  } else if not app.draft.is_empty() {
-    forecast_line(app)
-  } else if app.game.used.is_empty() {
-    centered("Every letter heats its key. At 100° it melts for good.", faint)
-  }
-}
-
-fn answers_left(app: App) -> Text {
-  left = "{app.game.answers().size.with_noun("answer", "answers")} left"
-  if app.game.has_taken_hint { return "{left}. After a hint, this turn won't score." }
-  if app.shown_cube() is some(key) { "{left}. Step on {capital(key)} for ice." } else { left }
+  if messages.status(app) is some(message) { message_line(message) }
 }
 
 fn outcome(app: App) {
   centered("GAME OVER", bad)
-  if app.game.category() is some(category) and app.game.hint() is some(answer) {
-    centered("For {category.call}, you could have said {answer.upper_ascii()}.")
-  } else {
-    centered("No answer is left that these keys can type.")
-  }
+  centered(messages.missed_answer(app))
+  centered(messages.final_score(app), strong)
+  if app.notice is some(last_word) { message_line(messages.report(app, last_word)) }
+}
 
-  lasted = "You lasted {app.game.used.size.with_noun("word", "words")} and scored {app.game.score}."
-  is_record = app.earlier_best is some(best) and app.game.score > best
-  centered(if is_record { "{lasted} That's your best yet!" } else { lasted }, strong)
-  if app.notice is some(last_word) { notice_line(app, last_word) }
+fn message_line(message: Message) {
+  match message {
+    :neutral(text) => centered(text, faint)
+    :good(text) => centered(text, good)
+    :caution(text) => centered(text, caution)
+    :bad(text) => centered(text, bad)
+  }
 }
 
 fn centered(text: Str, style: Style = Style {}) { ui.label(text, style: style, align: :center) }
@@ -142,76 +123,3 @@ fn draft_line(app: App) {
     frame.cursor = (start + shown.size, 0)
   })
 }
-
-fn notice_line(app: App, notice: Notice) {
-  match notice {
-    :refused(refusal) => centered("{reason(app, refusal)} No heat added.", bad)
-    :accepted(word, [], won) => centered("{word.upper_ascii()} made it across.{prize(won)}", good)
-    :accepted(word, melted, won) => {
-      centered("{word.upper_ascii()} melted {key_names(melted)}!{prize(won)}", bad)
-    }
-    :no_ice => centered("You have no ice.", bad)
-    :ice_refused(refusal) => centered("{ice_reason(refusal)} No ice used.", bad)
-    :cooled(key) => centered(cooling_report(app, key), good)
-    :passed => centered("You passed.", good)
-  }
-}
-
-// Spending one of a full hand uncovers the turn's cube, which the draft's forecast didn't promise.
-fn cooling_report(app: App, key: Letter) -> Text {
-  report = "Ice cooled {capital(key)} to {app.game.keyboard.heat(key)}°."
-  was_full = app.game.ice == max_ice - 1
-  if was_full and app.wins_cube() { "{report} Your word now wins{prize(true)}" } else { report }
-}
-
-// Says what Enter would do with the draft.
-fn forecast_line(app: App) {
-  match app.game.refusal(app.draft) {
-    some(:not_listed) => centered("Not an answer yet…", faint)
-    some(refusal) => centered(reason(app, refusal), bad)
-    none => match app.preview().melted_since(app.game.keyboard) {
-      [] => centered("Safe. Press Enter to run.{prize(app.wins_cube())}", good)
-      keys =>
-        centered("Careful: this will melt {key_names(keys)}.{prize(app.wins_cube())}", caution)
-    }
-  }
-}
-
-fn prize(wins_cube: Bool) -> Str {
-  if wins_cube { " +1 ice" } else { "" }
-}
-
-fn reason(app: App, refusal: Refusal) -> Text {
-  why: Text = match refusal {
-    :game_over => "The game is over."
-    :melted(key) => "{capital(key)} is lava!"
-    :already_used => "You've used that one."
-    :not_listed => "That's not on my list."
-  }
-
-  if app.draft.strip_suffix("s") is some(one) and app.game.refusal(one) is none {
-    "{why} Try just {one.upper_ascii()}."
-  } else {
-    why
-  }
-}
-
-fn ice_reason(refusal: IceRefusal) -> Text {
-  match refusal {
-    :melted(key) => "{capital(key)} is lava!"
-    :cold(key) => "{capital(key)} is already cold."
-    :no_other_category => "There's no other category."
-  }
-}
-
-// Lists as many of the latest words as fit whole, and the newest even if it doesn't.
-fn trail(used: [Text], columns: Size) -> Text {
-  for count in reverse 2..=trail_words {
-    line = used.last_items(count).join(" › ")
-    if display_width(line) <= columns { return line }
-  }
-
-  used.last() else ""
-}
-
-fn key_names(keys: [Letter]) -> Text { keys.map(key => "{capital(key)}").join(", ") }
