@@ -1,10 +1,11 @@
 // Draws the floor, which is a picture of the keyboard.
 import extra/tui { Color, Frame, Style }
 import ./keyboard { Heat, Keyboard, melting_point }
-import ./layout { Layout, Letter, alphabet, capital, key_quarters }
+import ./layout { Layout, Letter, alphabet, capital, key_quarters, row_count }
 
 const key_columns = 7
 const key_rows = 4
+pub const picture_rows = row_count * key_rows
 
 // A key's color at 0°, 25°, 50°, 75° and 100°.
 const glow = [[58, 66, 84], [112, 68, 84], [178, 62, 48], [238, 128, 32], [255, 224, 110]]
@@ -39,7 +40,7 @@ pub fn picture(
 ) -> Frame {
   layout = keyboard.layout
   right = alphabet.map(key => corner(layout, key).0).max() else panic("there are letters")
-  var frame = Frame.new((right + key_columns, layout.rows.size * key_rows))
+  var frame = Frame.new((right + key_columns, picture_rows))
   for key in alphabet {
     (column, row) = corner(layout, key)
     tile = if keyboard.is_melted(key) {

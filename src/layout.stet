@@ -7,8 +7,10 @@ pub const alphabet: [Letter; 26] = [
   'n', 'o', 'p', 'q', 'r', 's', 't', 'u', 'v', 'w', 'x', 'y', 'z',
 ]
 
+pub const row_count = 3
+
 // A space stands for a key that isn't a letter.
-pub table Layout | rows: [Str; 3] {
+pub table Layout | rows: [Str; row_count] {
   qwerty         | ["qwertyuiop", "asdfghjkl", "zxcvbnm"]
   qwertz         | ["qwertzuiop", "asdfghjkl", "yxcvbnm"]
   azerty         | ["azertyuiop", "qsdfghjklm", "wxcvbn"]

@@ -8,7 +8,16 @@ import ./layout { Letter, alphabet }
 import ./messages { Message }
 
 const lava_beat = 200ms
-const prompt_rows = 5  // The last is always blank.
+
+const header_rows = 1
+const prompt_rows = 4
+const gap_rows = 1  // between the prompt and the floor
+const trail_rows = 1
+const key_help_rows = 1
+
+// A tight window has room for the floor and the key help only without the gap and the trail.
+const tight_rows = header_rows + prompt_rows + floor.picture_rows + key_help_rows
+const roomy_rows = tight_rows + gap_rows + trail_rows
 
 const title_style = Style { color: :numbered(202), bold: true }
 const strong = Style { bold: true }
@@ -28,12 +37,11 @@ pub fn show(edit app: App) {
 }
 
 fn draw(app: App, columns: Size, rows: Size) {
-  // These heights fit the keyboard and the line of keys only without the trail and the blank row.
-  is_tight = rows is 18 | 19
-  prompt_height = if is_tight { prompt_rows - 1 } else { prompt_rows }
+  is_tight = tight_rows <= rows < roomy_rows
+  prompt_height = if is_tight { prompt_rows } else { prompt_rows + gap_rows }
 
   // If the header and the prompt would fill the window, the floor has no row to ask for more in.
-  if rows <= 1 + prompt_rows {
+  if rows <= header_rows + prompt_height {
     ui.label(messages.enlarge_request, style: caution)
   } else {
     header(app)
