@@ -170,7 +170,7 @@ pub fn App.submit(edit self) {
   // An answer is always played, and scores unless there was a hint. Anything else costs nothing.
   claim if (old @game).is_answer(old @draft) {
     @game.keyboard == (old @game).keyboard.after(old @draft)
-      and @game.used == (old @game).used + [old @draft]
+      and @game.played == (old @game).played + [old @draft]
       and @game.score == (old @game).score + (if (old @game).has_taken_hint { 0 } else { 1 })
       and not @game.has_taken_hint
       and @draft.is_empty()

@@ -21,7 +21,7 @@ pub spec fn Category.spells(self, word: Str, listed: Str) -> Bool {
 }
 
 // Returns the listed answers that a word can stand for. AXES stands for both AX and AXE.
-pub fn Category.meanings(self, word: Str) -> List<Text> {
+pub fn Category.listed_answers_for(self, word: Str) -> List<Text> {
   claim every listed: Text { result.has(listed) == @spells(word, listed) }
 
   if @words.has(word) { return [word] }

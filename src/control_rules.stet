@@ -33,7 +33,7 @@ spec fn Input.is_hint(self) -> Bool { @is_in_play() and @event is :key(:tab, _) 
 // Enter plays and scores an answer, and leaves the heat and the ice that were previewed.
 pub spec fn Input.enter_plays_as_previewed(self, after: App) -> Bool {
   if @is_turn() {
-    after.game.used == @app.game.used + [@app.draft]
+    after.game.played == @app.game.played + [@app.draft]
       and after.game.keyboard == @app.preview()
       and after.game.ice == @app.game.ice + (if @app.wins_cube() { 1 } else { 0 })
       and after.game.score == @app.game.score + (if @app.game.has_taken_hint { 0 } else { 1 })

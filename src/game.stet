@@ -10,9 +10,9 @@ pub type Game {
   categories: Frozen<List<Category>>,
   pub readonly keyboard: Keyboard,
   // The words that were played, as they were typed.
-  pub readonly used: List<Text>,
+  pub readonly played: List<Text>,
   // What can't be played again: those words, and the listed answer behind each plural.
-  spent: List<Text>,
+  used_up: List<Text>,
   // Each word scores a point, unless the player took a hint on its turn.
   pub readonly score: Size = 0,
   pub readonly has_taken_hint: Bool = false,
@@ -28,47 +28,47 @@ pub type Game {
 }
   // The category that's asked for can be answered.
   claim if @asked is some(at) {
-    at < @categories.size and has_answer(@categories[at], @keyboard, @spent)
+    at < @categories.size and has_answer(@categories[at], @keyboard, @used_up)
   }
   // The game goes on for as long as any category can be.
   claim if @asked is none {
-    every category in @categories { not has_answer(category, @keyboard, @spent) }
+    every category in @categories { not has_answer(category, @keyboard, @used_up) }
   }
   // One of this turn's answers steps on the cube.
   claim if @cube is some(key) {
     @asked is some(at) and any word in @categories[at].words {
-      is_playable(word, @keyboard, @spent) and word.bytes.has(key)
+      is_playable(word, @keyboard, @used_up) and word.bytes.has(key)
     }
   }
   // The round ends with the category that's asked for.
   claim @asked is none or @round.last() == @asked
   // No word counts twice.
-  claim every word in @used { @used.count(other => other == word) == 1 }
-  claim every word in @used { @spent.has(word) }
-  claim @score <= @used.size
+  claim every word in @played { @played.count(other => other == word) == 1 }
+  claim every word in @played { @used_up.has(word) }
+  claim @score <= @played.size
   // Nothing but a word that's played, or ice that's spent, changes the heat, the ice, the used
   // words, the score or the category.
   claim every method except [play, cool, pass] { @is_same_turn(old self) }
 
-spec fn is_playable(word: Str, keyboard: Keyboard, spent: [Text]) -> Bool {
-  not spent.has(word) and every byte in word.bytes {
+spec fn is_playable(word: Str, keyboard: Keyboard, used_up: [Text]) -> Bool {
+  not used_up.has(word) and every byte in word.bytes {
     Letter.of(byte) is some(key) and keyboard.heat(key) < melting_point
   }
 }
 
-spec fn is_accepted(word: Str, category: Category, keyboard: Keyboard, spent: [Text]) -> Bool {
-  is_playable(word, keyboard, spent)
-    and any listed in category.words { category.spells(word, listed) and not spent.has(listed) }
+spec fn is_accepted(word: Str, category: Category, keyboard: Keyboard, used_up: [Text]) -> Bool {
+  is_playable(word, keyboard, used_up)
+    and any listed in category.words { category.spells(word, listed) and not used_up.has(listed) }
 }
 
-spec fn has_answer(category: Category, keyboard: Keyboard, spent: [Text]) -> Bool {
-  any word: Text { is_accepted(word, category, keyboard, spent) }
+spec fn has_answer(category: Category, keyboard: Keyboard, used_up: [Text]) -> Bool {
+  any word: Text { is_accepted(word, category, keyboard, used_up) }
 }
 
 // Whether this is an unused answer of the category that's asked for, or its plural, and is free of
 // melted keys.
 pub spec fn Game.is_answer(self, word: Str) -> Bool {
-  @asked is some(at) and is_accepted(word, @categories[at], @keyboard, @spent)
+  @asked is some(at) and is_accepted(word, @categories[at], @keyboard, @used_up)
 }
 
 // Whether this is an answer, and is spelled as it's listed.
@@ -81,17 +81,17 @@ pub spec fn Game.has_listed_answer(self) -> Bool {
 }
 
 pub spec fn Game.asks_what_can_be_answered(self) -> Bool {
-  @category() is some(category) and has_answer(category, @keyboard, @spent)
+  @category() is some(category) and has_answer(category, @keyboard, @used_up)
 }
 
 // Whether every word of every category is used or needs a melted key, and its plurals too.
 pub spec fn Game.is_exhausted(self) -> Bool {
-  every category in @categories { not has_answer(category, @keyboard, @spent) }
+  every category in @categories { not has_answer(category, @keyboard, @used_up) }
 }
 
 pub spec fn Game.is_fresh(self) -> Bool {
-  @used.is_empty()
-    and @spent.is_empty()
+  @played.is_empty()
+    and @used_up.is_empty()
     and @score == 0
     and @ice == 0
     and not @has_taken_hint
@@ -116,7 +116,7 @@ pub spec fn Game.has_cooled(self, key: Letter, earlier: Game) -> Bool {
 
 // Whether a category other than the one that's asked for can be answered.
 pub spec fn Game.can_pass(self) -> Bool {
-  any at, category in @categories { @asked != at and has_answer(category, @keyboard, @spent) }
+  any at, category in @categories { @asked != at and has_answer(category, @keyboard, @used_up) }
 }
 
 // Whether this is the earlier game with one cube spent on a turn with no word, and another category
@@ -124,8 +124,8 @@ pub spec fn Game.can_pass(self) -> Bool {
 pub spec fn Game.has_passed(self, earlier: Game) -> Bool {
   @keyboard == earlier.keyboard.after("")
     and @ice == earlier.ice - 1
-    and @used == earlier.used
-    and @spent == earlier.spent
+    and @played == earlier.played
+    and @used_up == earlier.used_up
     and @score == earlier.score
     and not @has_taken_hint
     and @asked is not none
@@ -145,7 +145,7 @@ pub fn Game.new(take categories: Frozen<List<Category>>, layout: Layout, seed: I
   var round = List<Size>(), rng = random.new(seed)
   asked = draw_next(answerable(categories, keyboard, []), edit round, edit rng)
   cube = cube_for(categories, asked, keyboard, [])
-  Game { categories, keyboard, used: [], spent: [], asked, cube, round, rng }
+  Game { categories, keyboard, played: [], used_up: [], asked, cube, round, rng }
 }
 
 // Returns a fresh game with the same lists and layout.
@@ -188,8 +188,9 @@ pub fn Game.refusal(self, word: Str) -> Refusal? {
   claim match result {
     some(:game_over) => @is_exhausted()
     some(:melted(key)) => word.bytes.has(key) and @keyboard.is_melted(key)
-    some(:already_used) => @spent.has(word)
-      or (@category() is some(category) and any listed in @spent { category.spells(word, listed) })
+    some(:already_used) => @used_up.has(word)
+      or (@category() is some(category)
+        and any listed in @used_up { category.spells(word, listed) })
     some(:not_listed) => word.bytes.any(byte => Letter.of(byte) is none)
       or (@category() is some(category)
         and every listed in category.words { not category.spells(word, listed) })
@@ -198,16 +199,16 @@ pub fn Game.refusal(self, word: Str) -> Refusal? {
 
   category = @category() else return :game_over
   if @keyboard.first_melted(word) is some(key) { return :melted(key) }
-  if @spent.has(word) { return :already_used }
-  meanings = category.meanings(word)
-  if meanings.is_empty() or not @keyboard.can_type(word) { return :not_listed }
-  if meanings.all(listed => @spent.has(listed)) { return :already_used }
+  if @used_up.has(word) { return :already_used }
+  listed_answers = category.listed_answers_for(word)
+  if listed_answers.is_empty() or not @keyboard.can_type(word) { return :not_listed }
+  if listed_answers.all(listed => @used_up.has(listed)) { return :already_used }
   none
 }
 
-// Returns the listed answer that playing this word would spend.
-fn Game.meaning(self, word: Str) -> Text? {
-  (try @category()).meanings(word).first_where(listed => not @spent.has(listed))
+// Returns the listed answer that playing this word would use up.
+fn Game.listed_answer_for(self, word: Str) -> Text? {
+  (try @category()).listed_answers_for(word).first_where(listed => not @used_up.has(listed))
 }
 
 // Returns the keyboard as it would be once this word was played.
@@ -221,18 +222,18 @@ pub fn Game.play(edit self, word: Str) {
   claim if fails { identical(self, old self) }
   claim @keyboard == (old self).preview(word)
   claim if succeeds {
-    @keyboard == (old @keyboard).after(word) and @used == old @used + [word]
+    @keyboard == (old @keyboard).after(word) and @played == old @played + [word]
   }
 
   claim if succeeds {
     @score == old @score + (if old @has_taken_hint { 0 } else { 1 }) and not @has_taken_hint
   }
 
-  // It spends the word and one unused answer that it stands for, and nothing else.
+  // It uses up the word and one unused answer that it stands for, and nothing else.
   claim if succeeds {
     (old self).category() is some(category) and any listed in category.words {
-      category.spells(word, listed) and not (old @spent).has(listed) and every other: Text {
-        @spent.has(other) == ((old @spent).has(other) or other == word or other == listed)
+      category.spells(word, listed) and not (old @used_up).has(listed) and every other: Text {
+        @used_up.has(other) == ((old @used_up).has(other) or other == word or other == listed)
       }
     }
   }
@@ -250,7 +251,7 @@ pub fn Game.play(edit self, word: Str) {
   // A category comes twice running only if no other can be answered.
   claim if succeeds and @asked == old @asked {
     every at, category in @categories {
-      @asked == at or not has_answer(category, @keyboard, @spent)
+      @asked == at or not has_answer(category, @keyboard, @used_up)
     }
   }
 
@@ -262,16 +263,16 @@ pub fn Game.play(edit self, word: Str) {
   }
 
   if @refusal(word) is some(refusal) { fail refusal }
-  listed = @meaning(word) else panic("an accepted word stands for an unused answer")
+  listed = @listed_answer_for(word) else panic("an accepted word stands for an unused answer")
   if @wins_cube(word) { @ice += 1 }
   @keyboard = @keyboard.after(word)
-  @used.push(word)
-  @spent.push(word)
-  @spent.push_unique(listed)
+  @played.push(word)
+  @used_up.push(word)
+  @used_up.push_unique(listed)
   if not @has_taken_hint { @score += 1 }
   @has_taken_hint = false
-  @asked = draw_next(answerable(@categories, @keyboard, @spent), edit @round, edit @rng)
-  @cube = cube_for(@categories, @asked, @keyboard, @spent)
+  @asked = draw_next(answerable(@categories, @keyboard, @used_up), edit @round, edit @rng)
+  @cube = cube_for(@categories, @asked, @keyboard, @used_up)
 }
 
 // Spends a cube on a key, or fails with an IceRefusal.
@@ -293,13 +294,13 @@ pub fn Game.pass(edit self) {
   claim if succeeds { @has_passed(old self) } else { identical(self, old self) }
 
   // A turn with no word melts nothing, so these can still be answered after it.
-  choices = answerable(@categories, @keyboard, @spent)
+  choices = answerable(@categories, @keyboard, @used_up)
   if choices.all(choice => @asked == choice) { fail IceRefusal.no_other_category }
   @keyboard = @keyboard.after("")
   @ice -= 1
   @has_taken_hint = false
   @asked = draw_next(choices, edit @round, edit @rng)
-  @cube = cube_for(@categories, @asked, @keyboard, @spent)
+  @cube = cube_for(@categories, @asked, @keyboard, @used_up)
 }
 
 // Returns the answers that are left, as they're listed. If none can be typed that way, it returns
@@ -312,9 +313,9 @@ pub fn Game.answers(self) -> List<Text> {
   }
 
   category = @category() else return []
-  words = playable_words(category, @keyboard, @spent)
+  words = playable_words(category, @keyboard, @used_up)
   if not words.is_empty() { return words }
-  category.words.filter_map(listed => playable_plural(listed, category, @keyboard, @spent))
+  category.words.filter_map(listed => playable_plural(listed, category, @keyboard, @used_up))
 }
 
 // Returns one of the answers, or none if the game is over. It's any answer and not the coolest, and
@@ -339,47 +340,49 @@ pub fn Game.take_hint(edit self) -> Text? {
   word
 }
 
-fn can_play(word: Str, keyboard: Keyboard, spent: [Text]) -> Bool {
-  claim result == is_playable(word, keyboard, spent)
+fn can_play(word: Str, keyboard: Keyboard, used_up: [Text]) -> Bool {
+  claim result == is_playable(word, keyboard, used_up)
 
-  keyboard.can_type(word) and not spent.has(word)
+  keyboard.can_type(word) and not used_up.has(word)
 }
 
-fn playable_words(category: Category, keyboard: Keyboard, spent: [Text]) -> List<Text> {
-  category.words.filter(word => can_play(word, keyboard, spent))
+fn playable_words(category: Category, keyboard: Keyboard, used_up: [Text]) -> List<Text> {
+  category.words.filter(word => can_play(word, keyboard, used_up))
 }
 
 // Returns a plural that would be accepted for this listed answer, if there is one.
-fn playable_plural(listed: Str, category: Category, keyboard: Keyboard, spent: [Text]) -> Text? {
-  if spent.has(listed) { return none }
-  category.plurals_of(listed).first_where(word => can_play(word, keyboard, spent))
+fn playable_plural(listed: Str, category: Category, keyboard: Keyboard, used_up: [Text]) -> Text? {
+  if used_up.has(listed) { return none }
+  category.plurals_of(listed).first_where(word => can_play(word, keyboard, used_up))
 }
 
-fn can_answer(category: Category, keyboard: Keyboard, spent: [Text]) -> Bool {
-  claim result == has_answer(category, keyboard, spent)
+fn can_answer(category: Category, keyboard: Keyboard, used_up: [Text]) -> Bool {
+  claim result == has_answer(category, keyboard, used_up)
 
-  category.words.any(word => can_play(word, keyboard, spent))
-    or category.words.any(listed => playable_plural(listed, category, keyboard, spent) is not none)
+  category.words.any(word => can_play(word, keyboard, used_up))
+    or category.words.any(
+      listed => playable_plural(listed, category, keyboard, used_up) is not none
+    )
 }
 
 // Returns the key that gets the cube when this category is called. Plurals have no say in it.
-fn cube_for(categories: [Category], asked: Size?, keyboard: Keyboard, spent: [Text]) -> Letter? {
-  place_cube(playable_words(categories[try asked], keyboard, spent), keyboard)
+fn cube_for(categories: [Category], asked: Size?, keyboard: Keyboard, used_up: [Text]) -> Letter? {
+  place_cube(playable_words(categories[try asked], keyboard, used_up), keyboard)
 }
 
 // Returns the positions of the categories that still have an answer.
-fn answerable(categories: [Category], keyboard: Keyboard, spent: [Text]) -> List<Size> {
+fn answerable(categories: [Category], keyboard: Keyboard, used_up: [Text]) -> List<Size> {
   claim every at in result {
-    at < categories.size and has_answer(categories[at], keyboard, spent)
+    at < categories.size and has_answer(categories[at], keyboard, used_up)
   }
 
   claim every at, category in categories {
-    if has_answer(category, keyboard, spent) { result.has(at) }
+    if has_answer(category, keyboard, used_up) { result.has(at) }
   }
 
   var positions = List<Size>()
   for at, category in categories {
-    if can_answer(category, keyboard, spent) { positions.push(at) }
+    if can_answer(category, keyboard, used_up) { positions.push(at) }
   }
 
   positions

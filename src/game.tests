@@ -15,7 +15,7 @@ test "a word that needs a melted key is refused, and adds no heat" {
 test "a word has to be whole and in the list" {
   var game = game_of(["cat dog"])
   expect game.play(each("", "ca", "cates", "catss", "CAT", "cow")) fails :not_listed
-  expect game.keyboard == Keyboard.new(:qwerty) and game.used.is_empty()
+  expect game.keyboard == Keyboard.new(:qwerty) and game.played.is_empty()
 }
 
 test "a word that's in two categories can be used in only one" {
@@ -49,7 +49,7 @@ test "FEET and TEETH are answers of their own, and CALVES isn't" {
   expect game.score == 3
 }
 
-test "a plural of two answers spends the first that's unused, and counts once" {
+test "a plural of two answers uses up the first that's unused, and counts once" {
   var fresh = game_of(["ax axe saw"]), after_ax = copy fresh
   fresh.play("axes")
   expect fresh.answers() == ["axe", "saw"]
@@ -59,7 +59,7 @@ test "a plural of two answers spends the first that's unused, and counts once" {
   expect after_ax.answers() == ["saw"]
 }
 
-test "a plural that another category lists counts in only one, and there spends just itself" {
+test "a plural that another category lists counts in only one, and there uses up just itself" {
   var game = game_of(["heart lung", "hearts polo"], each(0..4))
   was_plural = game.answers().has("heart")
   game.play("hearts")
@@ -109,7 +109,7 @@ test "each category has a turn in a round, and none comes twice running" (seed: 
   while game.category() is some(category) {
     expect calls.last() != some(category.call)
     calls.push(category.call)
-    word = category.words.first_where(word => not game.used.has(word)) else panic("no answer")
+    word = category.words.first_where(word => not game.played.has(word)) else panic("no answer")
     game.play(copy word)
   }
 
@@ -120,7 +120,7 @@ test "each category has a turn in a round, and none comes twice running" (seed: 
 // This looks for answers without any of the game's helpers.
 fn plain_answers(game: Game, category: Category) -> List<Text> {
   lava = lava_in(game)
-  category.words.filter(word => is_free(word, lava, game.used))
+  category.words.filter(word => is_free(word, lava, game.played))
 }
 
 test "a careless player gets a short game, which ends only when nothing can be typed" {
@@ -134,8 +134,8 @@ test "a careless player gets a short game, which ends only when nothing can be t
     expect game.keyboard == preview
   }
 
-  expect built_in.all(category => accepted_words(category, lava_in(game), game.used).is_empty())
-  expect 8 <= game.used.size <= 50
+  expect built_in.all(category => accepted_words(category, lava_in(game), game.played).is_empty())
+  expect 8 <= game.played.size <= 50
 }
 
 test "a player who lets hot keys cool lasts much longer" {
@@ -189,14 +189,14 @@ test "each seed, and each rematch, calls the categories in another order" {
 fn record_of(take game: Game) -> Text {
   var heats = List<Int>()
   while game.answers().last() is some(last) {
-    word = if game.used.size % 2 == 0 { game.take_hint() else panic("it has none") } else { last }
+    word = if game.played.size % 2 == 0 { game.take_hint() else panic("it has none") } else { last }
     game.play(word)
-    if game.used.size == 5 {
+    if game.played.size == 5 {
       heats = layout.alphabet.map(key => Int(game.keyboard.heat(key)))
     }
   }
 
-  "{game.used.join(" ")}\n{game.score}\n{heats}"
+  "{game.played.join(" ")}\n{game.score}\n{heats}"
 }
 
 // A seed's hints depend on the lists, so a change to src/words/ can call for a new recording.
@@ -228,7 +228,7 @@ test "a category that's passed has had its turn, and doesn't come twice running"
     }
   }
 
-  expect game.used.size <= 7
+  expect game.played.size <= 7
   for round in calls.chunks(3) { expect Set.of(round).size == 3 }
 }
 
@@ -256,19 +256,19 @@ fn guesses(listed: Str) -> List<Text> {
 // Plays answers and plurals at random to the end, and checks each turn against a list on paper.
 fn check_plurals(lists: [Category], seed: Int, answers_to_try: Size) {
   var game = Game.new(Frozen.of(copy lists), :qwerty, seed), rng = random.new(seed)
-  var spent = List<Text>()
+  var used_up = List<Text>()
   while game.category() is some(called) {
     category = copy called
     lava = lava_in(game)
-    accepted = accepted_words(category, lava, spent)
-    listed = category.words.filter(word => is_free(word, lava, spent))
+    accepted = accepted_words(category, lava, used_up)
+    listed = category.words.filter(word => is_free(word, lava, used_up))
     expect Set.of(game.answers())
       == Set.of(if listed.is_empty() { accepted.keys() } else { listed })
     expect game.cube == place_cube(listed, game.keyboard)
 
     var tried = copy category.words
     rng.shuffle(edit tried)
-    for guess in tried.first_items(answers_to_try).flat_map(word => guesses(word)) + spent {
+    for guess in tried.first_items(answers_to_try).flat_map(word => guesses(word)) + used_up {
       expect (game.refusal(guess) is none) == accepted.has(guess)
     }
 
@@ -276,11 +276,11 @@ fn check_plurals(lists: [Category], seed: Int, answers_to_try: Size) {
     (before, preview) = (game.keyboard, game.preview(word))
     game.play(word)
     expect game.keyboard == before.after(word) and game.keyboard == preview
-    spent.append([word, accepted[word]])
-    expect game.used.last() == some(word) and game.score == spent.size / 2
+    used_up.append([word, accepted[word]])
+    expect game.played.last() == some(word) and game.score == used_up.size / 2
   }
 
-  expect lists.all(category => accepted_words(category, lava_in(game), spent).is_empty())
+  expect lists.all(category => accepted_words(category, lava_in(game), used_up).is_empty())
 }
 
 test "all through a game with plurals, what's accepted and counted agrees with a list on paper" {

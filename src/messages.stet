@@ -40,7 +40,7 @@ pub fn status(app: App) -> Message? {
     report(app, notice)
   } else if not app.draft.is_empty() {
     forecast(app)
-  } else if app.game.used.is_empty() {
+  } else if app.game.played.is_empty() {
     :neutral("Every letter heats its key. At 100° it melts for good.")
   } else {
     none
@@ -119,17 +119,18 @@ pub fn missed_answer(app: App) -> Text {
 }
 
 pub fn final_score(app: App) -> Text {
-  lasted = "You lasted {app.game.used.size.with_noun("word", "words")} and scored {app.game.score}."
+  lasted =
+    "You lasted {app.game.played.size.with_noun("word", "words")} and scored {app.game.score}."
   is_record = app.earlier_best is some(best) and app.game.score > best
   if is_record { "{lasted} That's your best yet!" } else { lasted }
 }
 
 // Lists as many of the latest words as fit whole, and the newest even if it doesn't.
-pub fn trail(used: [Text], columns: Size) -> Text {
+pub fn trail(played: [Text], columns: Size) -> Text {
   for count in reverse 2..=trail_words {
-    line = used.last_items(count).join(" › ")
+    line = played.last_items(count).join(" › ")
     if display_width(line) <= columns { return line }
   }
 
-  used.last() else ""
+  played.last() else ""
 }

@@ -28,21 +28,21 @@ fn regular_plurals(word: Str) -> List<Text> {
   if word.ends_with("o") { ["{word}s", "{word}es"] } else { ["{word}s"] }
 }
 
-pub fn is_free(word: Str, lava: [Letter], spent: [Text]) -> Bool {
-  not spent.has(word) and not lava.any(key => word.bytes.has(key))
+pub fn is_free(word: Str, lava: [Letter], used_up: [Text]) -> Bool {
+  not used_up.has(word) and not lava.any(key => word.bytes.has(key))
 }
 
-// Returns each word that would be accepted, with the listed answer that it would spend.
-pub fn accepted_words(category: Category, lava: [Letter], spent: [Text]) -> Map<Text, Text> {
+// Returns each word that would be accepted, with the listed answer that it would use up.
+pub fn accepted_words(category: Category, lava: [Letter], used_up: [Text]) -> Map<Text, Text> {
   var accepted = Map<Text, Text>()
-  unused = category.words.filter(listed => not spent.has(listed))
+  unused = category.words.filter(listed => not used_up.has(listed))
   for listed in unused {
-    if is_free(listed, lava, spent) { accepted[listed] = listed }
+    if is_free(listed, lava, used_up) { accepted[listed] = listed }
   }
 
   for listed in unused {
     for word in plain_plurals(category, listed) {
-      if is_free(word, lava, spent) and not accepted.has(word) { accepted[word] = listed }
+      if is_free(word, lava, used_up) and not accepted.has(word) { accepted[word] = listed }
     }
   }
 

@@ -30,5 +30,5 @@ pub fn lava_in(game: Game) -> List<Letter> {
 
 // Counts the built-in categories that can be answered, in a game where no plural has been played.
 pub fn categories_left(game: Game) -> Int {
-  built_in.count(category => not accepted_words(category, lava_in(game), game.used).is_empty())
+  built_in.count(category => not accepted_words(category, lava_in(game), game.played).is_empty())
 }

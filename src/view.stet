@@ -55,7 +55,7 @@ fn draw(app: App, columns: Size, rows: Size) {
   })
 
   floor_view(app)
-  if not is_tight { centered(messages.trail(app.game.used, columns), faint) }
+  if not is_tight { centered(messages.trail(app.game.played, columns), faint) }
   ui.spacer()
   centered(messages.key_help(app.phase, app.game.ice > 0), faint)
 }

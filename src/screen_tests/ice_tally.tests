@@ -88,7 +88,7 @@ fn IceTally.pass(edit self, edit app: App) -> Text {
     @next_turn(app)
   }
 
-  expect app.game.used == before.game.used and lava_in(app.game) == lava_in(before.game)
+  expect app.game.played == before.game.played and lava_in(app.game) == lava_in(before.game)
   screen
 }
 

@@ -46,7 +46,7 @@ test "Tab answers no, and takes the hint" {
   ask_to_give_up(edit app)
   screen = press(edit app, "\t\r")
   expect screen.contains("made it across.") and screen.contains("Score 0")
-  expect app.phase is :playing and app.game.used.size == 1
+  expect app.phase is :playing and app.game.played.size == 1
 }
 
 // Checks that a key does the same at the question as it does in play.

@@ -57,10 +57,10 @@ test "after an answer or its plural, both are used, and neither is advised" {
 }
 
 test "a plural is pointed out even if S is lava or the plural is used" {
-  var melted = app_with("sassafras cress fig"), spent = app_with("fig figs")
+  var melted = app_with("sassafras cress fig"), used_up = app_with("fig figs")
   screen = press(edit melted, "sassafras\rcress\rfigs\r")
   expect screen.contains("S is lava! Try just FIG. No heat added.")
-  expect press(edit spent, "figs\rfigs\r").contains("You've used that one. Try just FIG.")
+  expect press(edit used_up, "figs\rfigs\r").contains("You've used that one. Try just FIG.")
 }
 
 test "whatever a word is refused for, it's told to drop its S exactly when that would work" {

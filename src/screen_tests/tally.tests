@@ -32,7 +32,7 @@ test "whatever is pressed, a category that's on the screen has an answer" (strok
 data Tally {
   phase: Phase = :playing,
   draft: Text = "",
-  used: List<Text> = [],
+  played: List<Text> = [],
   hint: Text? = none,
   score: Int = 0,
   best: Int? = none,
@@ -41,7 +41,9 @@ data Tally {
 // The heat has a model of its own, so this one is told which keys are lava.
 fn Tally.answers(self, lava: [Letter]) -> List<Str> {
   ["banana", "papaya", "pear", "fig"].filter(word => {
-    not @used.has(word) and not @used.has("{word}s") and not lava.any(key => word.bytes.has(key))
+    not @played.has(word)
+      and not @played.has("{word}s")
+      and not lava.any(key => word.bytes.has(key))
   })
 }
 
@@ -61,7 +63,7 @@ fn Tally.follow(edit self, key: u8, lava: [Letter], new_draft: Str) {
       expect @answers(lava).has(@draft)
     }
     (:playing, '\r') if @accepts_draft(lava) => {
-      @used.push(replace(edit @draft, ""))
+      @played.push(replace(edit @draft, ""))
       if @hint.take() is none { @score += 1 }
     }
     (:playing, 0x1b) => @phase = :asking_to_give_up
@@ -85,7 +87,7 @@ fn check_against_tally(keys: Str) {
     left = tally.answers(lava_in(app.game)).size
     if left == 0 { tally.phase = :over }
 
-    expect app.draft == tally.draft and app.game.used == tally.used
+    expect app.draft == tally.draft and app.game.played == tally.played
     expect screen.contains("Name a fruit") == (tally.phase is :playing)
     expect screen.contains(" {left} answer") == (tally.phase is :playing)
     expect screen.contains("won't score") == (tally.phase is :playing and tally.hint is not none)

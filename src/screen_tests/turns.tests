@@ -47,7 +47,7 @@ test "the game is over when no answer is left" {
 test "hints alone play a whole game, which scores nothing" {
   var app = seeded(4)
   while app.phase is :playing { _ = press(edit app, "\t\r") }
-  expect app.game.used.join(" ")
+  expect app.game.played.join(" ")
     == "teal maul washer cutter poncho journalist quesadilla "
       + "bellpepper fish burundi womb jogging synth tv"
   over = press(edit app, "")

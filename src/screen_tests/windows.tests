@@ -117,7 +117,7 @@ test "on every screen, a window that shows the keyboard has all that a tall one 
         screen = press(edit app, "", (columns, rows))
         expect screen.contains("▐") == (rows >= 18)
         expect rows < 18 or needed_lines(screen) == tall
-        expect rows < 20 or screen.contains("fig › kiwi") == (app.game.used.size >= 2)
+        expect rows < 20 or screen.contains("fig › kiwi") == (app.game.played.size >= 2)
       }
     }
   }
@@ -167,13 +167,13 @@ test "any window lists as many of the last five words as fit whole" (
 ) {
   set_time_limit(120s)
   var app = seeded(seed)
-  while app.game.used.size < turns and app.phase is :playing {
+  while app.game.played.size < turns and app.phase is :playing {
     app.ask_for_hint()
     app.submit()
   }
 
-  used = copy app.game.used
-  newest = used[used.size - 1]
+  played = copy app.game.played
+  newest = played[played.size - 1]
   for columns in [Int(drawn), newest.size, newest.size - 1] {
     line = trail_at(edit app, columns, rows)
     if columns < newest.size {
@@ -182,8 +182,8 @@ test "any window lists as many of the last five words as fit whole" (
     }
 
     count = line.count("›") + 1
-    expect count <= 5 and line == used.last_items(count).join(" › ")
-    has_more = count < min(used.size, 5)
-    expect not has_more or line.char_count() + 3 + used[used.size - count - 1].size > columns
+    expect count <= 5 and line == played.last_items(count).join(" › ")
+    has_more = count < min(played.size, 5)
+    expect not has_more or line.char_count() + 3 + played[played.size - count - 1].size > columns
   }
 }
