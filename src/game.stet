@@ -2,9 +2,10 @@
 import random
 import ./categories { Category }
 import ./ice { Ice, max_ice, place_cube }
-import ./keyboard { Keyboard, melting_point }
+import ./keyboard { Keyboard }
 import ./layout { Layout, Letter }
 import ./plural { is_plural }
+import ./word_finder { WordFinder, has_answer, is_accepted, is_playable }
 
 pub type Game {
   categories: Frozen<List<Category>>,
@@ -49,21 +50,6 @@ pub type Game {
   // Nothing but a word that's played, or ice that's spent, changes the heat, the ice, the used
   // words, the score or the category.
   claim every method except [play, cool, pass] { @is_same_turn(old self) }
-
-spec fn is_playable(word: Str, keyboard: Keyboard, used_up: [Text]) -> Bool {
-  not used_up.has(word) and every byte in word.bytes {
-    Letter.of(byte) is some(key) and keyboard.heat(key) < melting_point
-  }
-}
-
-spec fn is_accepted(word: Str, category: Category, keyboard: Keyboard, used_up: [Text]) -> Bool {
-  is_playable(word, keyboard, used_up)
-    and any listed in category.words { category.spells(word, listed) and not used_up.has(listed) }
-}
-
-spec fn has_answer(category: Category, keyboard: Keyboard, used_up: [Text]) -> Bool {
-  any word: Text { is_accepted(word, category, keyboard, used_up) }
-}
 
 // Whether this is an unused answer of the category that's asked for, or its plural, and is free of
 // melted keys.
@@ -142,9 +128,10 @@ pub fn Game.new(take categories: Frozen<List<Category>>, layout: Layout, seed: I
   claim identical(result.categories, categories)
 
   keyboard = Keyboard.new(layout)
+  finder = WordFinder { keyboard, used_up: [] }
   var round = List<Size>(), rng = random.new(seed)
-  asked = draw_next(answerable(categories, keyboard, []), edit round, edit rng)
-  cube = cube_for(categories, asked, keyboard, [])
+  asked = draw_next(finder.answerable(categories), edit round, edit rng)
+  cube = cube_for(categories, asked, finder)
   Game { categories, keyboard, played: [], used_up: [], asked, cube, round, rng }
 }
 
@@ -271,8 +258,9 @@ pub fn Game.play(edit self, word: Str) {
   @used_up.push_unique(listed)
   if not @has_taken_hint { @score += 1 }
   @has_taken_hint = false
-  @asked = draw_next(answerable(@categories, @keyboard, @used_up), edit @round, edit @rng)
-  @cube = cube_for(@categories, @asked, @keyboard, @used_up)
+  finder = WordFinder { keyboard: @keyboard, used_up: @used_up }
+  @asked = draw_next(finder.answerable(@categories), edit @round, edit @rng)
+  @cube = cube_for(@categories, @asked, finder)
 }
 
 // Spends a cube on a key, or fails with an IceRefusal.
@@ -294,13 +282,14 @@ pub fn Game.pass(edit self) {
   claim if succeeds { @has_passed(old self) } else { identical(self, old self) }
 
   // A turn with no word melts nothing, so these can still be answered after it.
-  choices = answerable(@categories, @keyboard, @used_up)
+  choices = @finder().answerable(@categories)
   if choices.all(choice => @asked == choice) { fail IceRefusal.no_other_category }
   @keyboard = @keyboard.after("")
   @ice -= 1
   @has_taken_hint = false
+  finder = WordFinder { keyboard: @keyboard, used_up: @used_up }
   @asked = draw_next(choices, edit @round, edit @rng)
-  @cube = cube_for(@categories, @asked, @keyboard, @used_up)
+  @cube = cube_for(@categories, @asked, finder)
 }
 
 // Returns the answers that are left, as they're listed. If none can be typed that way, it returns
@@ -313,9 +302,9 @@ pub fn Game.answers(self) -> List<Text> {
   }
 
   category = @category() else return []
-  words = playable_words(category, @keyboard, @used_up)
+  words = @finder().listed_answers(category)
   if not words.is_empty() { return words }
-  category.words.filter_map(listed => playable_plural(listed, category, @keyboard, @used_up))
+  category.words.filter_map(listed => @finder().plural_of(listed, category))
 }
 
 // Returns one of the answers, or none if the game is over. It's any answer and not the coolest, and
@@ -340,52 +329,11 @@ pub fn Game.take_hint(edit self) -> Text? {
   word
 }
 
-fn can_play(word: Str, keyboard: Keyboard, used_up: [Text]) -> Bool {
-  claim result == is_playable(word, keyboard, used_up)
-
-  keyboard.can_type(word) and not used_up.has(word)
-}
-
-fn playable_words(category: Category, keyboard: Keyboard, used_up: [Text]) -> List<Text> {
-  category.words.filter(word => can_play(word, keyboard, used_up))
-}
-
-// Returns a plural that would be accepted for this listed answer, if there is one.
-fn playable_plural(listed: Str, category: Category, keyboard: Keyboard, used_up: [Text]) -> Text? {
-  if used_up.has(listed) { return none }
-  category.plurals_of(listed).first_where(word => can_play(word, keyboard, used_up))
-}
-
-fn can_answer(category: Category, keyboard: Keyboard, used_up: [Text]) -> Bool {
-  claim result == has_answer(category, keyboard, used_up)
-
-  category.words.any(word => can_play(word, keyboard, used_up))
-    or category.words.any(
-      listed => playable_plural(listed, category, keyboard, used_up) is not none
-    )
-}
+fn Game.finder(self) -> WordFinder { WordFinder { keyboard: @keyboard, used_up: @used_up } }
 
 // Returns the key that gets the cube when this category is called. Plurals have no say in it.
-fn cube_for(categories: [Category], asked: Size?, keyboard: Keyboard, used_up: [Text]) -> Letter? {
-  place_cube(playable_words(categories[try asked], keyboard, used_up), keyboard)
-}
-
-// Returns the positions of the categories that still have an answer.
-fn answerable(categories: [Category], keyboard: Keyboard, used_up: [Text]) -> List<Size> {
-  claim every at in result {
-    at < categories.size and has_answer(categories[at], keyboard, used_up)
-  }
-
-  claim every at, category in categories {
-    if has_answer(category, keyboard, used_up) { result.has(at) }
-  }
-
-  var positions = List<Size>()
-  for at, category in categories {
-    if can_answer(category, keyboard, used_up) { positions.push(at) }
-  }
-
-  positions
+fn cube_for(categories: [Category], asked: Size?, finder: WordFinder) -> Letter? {
+  place_cube(finder.listed_answers(categories[try asked]), finder.keyboard)
 }
 
 // Chooses one that hasn't had its turn in this round. If all have, it starts another round, and
