@@ -42,7 +42,7 @@ pub type App {
   claim every method except [submit, cool, pass, play_again] { @game.is_same_turn(old @game) }
   // Only a hint forfeits a turn's point, and only playing or passing the turn lifts that.
   claim every method except [ask_for_hint, submit, pass, play_again] {
-    @game.has_taken_hint == (old @game).has_taken_hint
+    @game.has_taken_hint() == (old @game).has_taken_hint()
   }
   // The best score never drops, and rises only to a score that was reached.
   claim every method { @best() == max((old self).best(), @game.score) }
@@ -139,7 +139,7 @@ pub fn App.ask_for_hint(edit self) {
   proved require @phase is :playing
 
   // There's always a hint, and Enter would accept it.
-  claim @phase is :playing and @game.is_answer(@draft) and @game.has_taken_hint
+  claim @phase is :playing and @game.is_answer(@draft) and @game.has_taken_hint()
   claim if (old @game).has_listed_answer() { @game.is_listed_answer(@draft) }
   claim never panics
 
@@ -171,8 +171,8 @@ pub fn App.submit(edit self) {
   claim if (old @game).is_answer(old @draft) {
     @game.keyboard == (old @game).keyboard.after(old @draft)
       and @game.played == (old @game).played + [old @draft]
-      and @game.score == (old @game).score + (if (old @game).has_taken_hint { 0 } else { 1 })
-      and not @game.has_taken_hint
+      and @game.score == (old @game).score + (if (old @game).has_taken_hint() { 0 } else { 1 })
+      and not @game.has_taken_hint()
       and @draft.is_empty()
   } else {
     identical(@game, old @game) and @phase is :playing and @draft == old @draft

@@ -36,7 +36,7 @@ pub spec fn Input.enter_plays_as_previewed(self, after: App) -> Bool {
     after.game.played == @app.game.played + [@app.draft]
       and after.game.keyboard == @app.preview()
       and after.game.ice == @app.game.ice + (if @app.wins_cube() { 1 } else { 0 })
-      and after.game.score == @app.game.score + (if @app.game.has_taken_hint { 0 } else { 1 })
+      and after.game.score == @app.game.score + (if @app.game.has_taken_hint() { 0 } else { 1 })
   }
 }
 
@@ -48,9 +48,9 @@ pub spec fn Input.heat_comes_from_typed_letters(self, after: App) -> Bool {
 // Tab types an answer and forfeits its point, which no other key does.
 pub spec fn Input.only_tab_hints(self, after: App) -> Bool {
   if @is_hint() {
-    after.game.is_answer(after.draft) and after.game.has_taken_hint
+    after.game.is_answer(after.draft) and after.game.has_taken_hint()
   } else {
-    @app.game.has_taken_hint or not after.game.has_taken_hint
+    @app.game.has_taken_hint() or not after.game.has_taken_hint()
   }
 }
 

@@ -7,6 +7,15 @@ import ./layout { Layout, Letter }
 import ./plural { is_plural }
 import ./word_finder { WordFinder, has_answer, is_accepted, is_playable }
 
+// What lasts until a word is played or the category is passed.
+type Turn {
+  // The position of the category that's asked for, or none once the game is over.
+  asked: Size?,
+  // The key that the cube is on, even while it's hidden.
+  cube: Letter?,
+  has_taken_hint: Bool = false,
+}
+
 pub type Game {
   categories: Frozen<List<Category>>,
   pub readonly keyboard: Keyboard,
@@ -16,33 +25,29 @@ pub type Game {
   used_up: List<Text>,
   // Each word scores a point, unless the player took a hint on its turn.
   pub readonly score: Size = 0,
-  pub readonly has_taken_hint: Bool = false,
   // The cubes that the player holds.
   pub readonly ice: Ice = 0,
-  // The position of the category that's asked for, or none once the game is over.
-  asked: Size?,
-  // The key that this turn's cube is on, even while it's hidden.
-  cube: Letter?,
+  turn: Turn,
   // Those that have been asked for in this round, which ends when all have had a turn.
   round: List<Size>,
   rng: random.Rng,
 }
   // The category that's asked for can be answered.
-  claim if @asked is some(at) {
+  claim if @turn.asked is some(at) {
     at < @categories.size and has_answer(@categories[at], @keyboard, @used_up)
   }
   // The game goes on for as long as any category can be.
-  claim if @asked is none {
+  claim if @turn.asked is none {
     every category in @categories { not has_answer(category, @keyboard, @used_up) }
   }
   // One of this turn's answers steps on the cube.
-  claim if @cube is some(key) {
-    @asked is some(at) and any word in @categories[at].words {
+  claim if @turn.cube is some(key) {
+    @turn.asked is some(at) and any word in @categories[at].words {
       is_playable(word, @keyboard, @used_up) and word.bytes.has(key)
     }
   }
   // The round ends with the category that's asked for.
-  claim @asked is none or @round.last() == @asked
+  claim @turn.asked is none or @round.last() == @turn.asked
   // No word counts twice.
   claim every word in @played { @played.count(other => other == word) == 1 }
   claim every word in @played { @used_up.has(word) }
@@ -54,7 +59,7 @@ pub type Game {
 // Whether this is an unused answer of the category that's asked for, or its plural, and is free of
 // melted keys.
 pub spec fn Game.is_answer(self, word: Str) -> Bool {
-  @asked is some(at) and is_accepted(word, @categories[at], @keyboard, @used_up)
+  @turn.asked is some(at) and is_accepted(word, @categories[at], @keyboard, @used_up)
 }
 
 // Whether this is an answer, and is spelled as it's listed.
@@ -80,13 +85,16 @@ pub spec fn Game.is_fresh(self) -> Bool {
     and @used_up.is_empty()
     and @score == 0
     and @ice == 0
-    and not @has_taken_hint
+    and not @turn.has_taken_hint
     and every key: Letter { @keyboard.heat(key) == 0 }
 }
 
 // Whether they differ at most in whether a hint was taken.
 pub spec fn Game.is_same_turn(self, other: Game) -> Bool {
-  identical(self, Game { ..other, has_taken_hint: @has_taken_hint })
+  identical(self, Game {
+    ..other,
+    turn: Turn { ..other.turn, has_taken_hint: @turn.has_taken_hint },
+  })
 }
 
 // Whether a cube would cool this key.
@@ -102,7 +110,9 @@ pub spec fn Game.has_cooled(self, key: Letter, earlier: Game) -> Bool {
 
 // Whether a category other than the one that's asked for can be answered.
 pub spec fn Game.can_pass(self) -> Bool {
-  any at, category in @categories { @asked != at and has_answer(category, @keyboard, @used_up) }
+  any at, category in @categories {
+    @turn.asked != at and has_answer(category, @keyboard, @used_up)
+  }
 }
 
 // Whether this is the earlier game with one cube spent on a turn with no word, and another category
@@ -113,9 +123,9 @@ pub spec fn Game.has_passed(self, earlier: Game) -> Bool {
     and @played == earlier.played
     and @used_up == earlier.used_up
     and @score == earlier.score
-    and not @has_taken_hint
-    and @asked is not none
-    and @asked != earlier.asked
+    and not @turn.has_taken_hint
+    and @turn.asked is not none
+    and @turn.asked != earlier.turn.asked
     and identical(@categories, earlier.categories)
 }
 
@@ -130,9 +140,8 @@ pub fn Game.new(take categories: Frozen<List<Category>>, layout: Layout, seed: I
   keyboard = Keyboard.new(layout)
   finder = WordFinder { keyboard, used_up: [] }
   var round = List<Size>(), rng = random.new(seed)
-  asked = draw_next(finder.answerable(categories), edit round, edit rng)
-  cube = cube_for(categories, asked, finder)
-  Game { categories, keyboard, played: [], used_up: [], asked, cube, round, rng }
+  turn = next_turn(categories, finder.answerable(categories), finder, edit round, edit rng)
+  Game { categories, keyboard, played: [], used_up: [], turn, round, rng }
 }
 
 // Returns a fresh game with the same lists and layout.
@@ -145,11 +154,13 @@ pub fn Game.rematch(self) -> Game {
 }
 
 // Returns the category that's asked for, or none if the game is over.
-pub fn Game.category(self) -> read Category? { @categories[try @asked] }
+pub fn Game.category(self) -> read Category? { @categories[try @turn.asked] }
+
+pub fn Game.has_taken_hint(self) -> Bool { @turn.has_taken_hint }
 
 // Returns the key that has a cube on show, if any does.
 pub fn Game.shown_cube(self) -> Letter? {
-  claim result == if not @has_taken_hint and @ice < 3 { @cube } else { none }
+  claim result == if not @turn.has_taken_hint and @ice < 3 { @turn.cube } else { none }
 
   // An answer of this turn wins it.
   claim if result is some(key) {
@@ -157,7 +168,7 @@ pub fn Game.shown_cube(self) -> Letter? {
       and any word in category.words { @is_answer(word) and word.bytes.has(key) }
   }
 
-  if @has_taken_hint or @ice == max_ice { none } else { @cube }
+  if @turn.has_taken_hint or @ice == max_ice { none } else { @turn.cube }
 }
 
 // Returns whether playing this word would win a cube.
@@ -213,7 +224,8 @@ pub fn Game.play(edit self, word: Str) {
   }
 
   claim if succeeds {
-    @score == old @score + (if old @has_taken_hint { 0 } else { 1 }) and not @has_taken_hint
+    @score == old @score + (if old @turn.has_taken_hint { 0 } else { 1 })
+      and not @turn.has_taken_hint
   }
 
   // It uses up the word and one unused answer that it stands for, and nothing else.
@@ -236,9 +248,9 @@ pub fn Game.play(edit self, word: Str) {
   claim identical(@categories, old @categories)
 
   // A category comes twice running only if no other can be answered.
-  claim if succeeds and @asked == old @asked {
+  claim if succeeds and @turn.asked == old @turn.asked {
     every at, category in @categories {
-      @asked == at or not has_answer(category, @keyboard, @used_up)
+      @turn.asked == at or not has_answer(category, @keyboard, @used_up)
     }
   }
 
@@ -256,11 +268,9 @@ pub fn Game.play(edit self, word: Str) {
   @played.push(word)
   @used_up.push(word)
   @used_up.push_unique(listed)
-  if not @has_taken_hint { @score += 1 }
-  @has_taken_hint = false
+  if not @turn.has_taken_hint { @score += 1 }
   finder = WordFinder { keyboard: @keyboard, used_up: @used_up }
-  @asked = draw_next(finder.answerable(@categories), edit @round, edit @rng)
-  @cube = cube_for(@categories, @asked, finder)
+  @turn = next_turn(@categories, finder.answerable(@categories), finder, edit @round, edit @rng)
 }
 
 // Spends a cube on a key, or fails with an IceRefusal.
@@ -283,19 +293,17 @@ pub fn Game.pass(edit self) {
 
   // A turn with no word melts nothing, so these can still be answered after it.
   choices = @finder().answerable(@categories)
-  if choices.all(choice => @asked == choice) { fail IceRefusal.no_other_category }
+  if choices.all(choice => @turn.asked == choice) { fail IceRefusal.no_other_category }
   @keyboard = @keyboard.after("")
   @ice -= 1
-  @has_taken_hint = false
   finder = WordFinder { keyboard: @keyboard, used_up: @used_up }
-  @asked = draw_next(choices, edit @round, edit @rng)
-  @cube = cube_for(@categories, @asked, finder)
+  @turn = next_turn(@categories, choices, finder, edit @round, edit @rng)
 }
 
 // Returns the answers that are left, as they're listed. If none can be typed that way, it returns
 // the plurals that can, as CHERRIES can once Y has melted.
 pub fn Game.answers(self) -> List<Text> {
-  claim result.is_empty() == (@asked is none)
+  claim result.is_empty() == (@turn.asked is none)
   claim every word in result { @is_answer(word) }
   claim if @has_listed_answer() {
     every word: Text { result.has(word) == @is_listed_answer(word) }
@@ -310,7 +318,7 @@ pub fn Game.answers(self) -> List<Text> {
 // Returns one of the answers, or none if the game is over. It's any answer and not the coolest, and
 // it's the same one all through a turn.
 pub fn Game.hint(self) -> Text? {
-  claim if result is some(word) { @refusal(word) is none } else { @asked is none }
+  claim if result is some(word) { @refusal(word) is none } else { @turn.asked is none }
   claim if @has_listed_answer() { result is some(word) and @is_listed_answer(word) }
 
   var rng = copy @rng
@@ -319,21 +327,32 @@ pub fn Game.hint(self) -> Text? {
 
 // Returns the hint, at the cost of this turn's point.
 pub fn Game.take_hint(edit self) -> Text? {
-  claim if result is some(word) { @is_answer(word) and @has_taken_hint } else { @is_exhausted() }
+  claim if result is some(word) {
+    @is_answer(word) and @turn.has_taken_hint
+  } else {
+    @is_exhausted()
+  }
 
   // Asking again gives the same one.
   claim result == (old self).hint() and result == @hint()
 
   word = try @hint()
-  @has_taken_hint = true
+  @turn.has_taken_hint = true
   word
 }
 
 fn Game.finder(self) -> WordFinder { WordFinder { keyboard: @keyboard, used_up: @used_up } }
 
-// Returns the key that gets the cube when this category is called. Plurals have no say in it.
-fn cube_for(categories: [Category], asked: Size?, finder: WordFinder) -> Letter? {
-  place_cube(finder.listed_answers(categories[try asked]), finder.keyboard)
+// Calls one of the categories at these positions, and places its cube. Plurals have no say in that.
+fn next_turn(
+  categories: [Category],
+  choices: [Size],
+  finder: WordFinder,
+  edit round: List<Size>,
+  edit rng: random.Rng,
+) -> Turn {
+  asked = draw_next(choices, edit round, edit rng) else return Turn { asked: none, cube: none }
+  Turn { asked, cube: place_cube(finder.listed_answers(categories[asked]), finder.keyboard) }
 }
 
 // Chooses one that hasn't had its turn in this round. If all have, it starts another round, and

@@ -264,7 +264,7 @@ fn check_plurals(lists: [Category], seed: Int, answers_to_try: Size) {
     listed = category.words.filter(word => is_free(word, lava, used_up))
     expect Set.of(game.answers())
       == Set.of(if listed.is_empty() { accepted.keys() } else { listed })
-    expect game.cube == place_cube(listed, game.keyboard)
+    expect game.turn.cube == place_cube(listed, game.keyboard)
 
     var tried = copy category.words
     rng.shuffle(edit tried)

@@ -28,7 +28,7 @@ pub fn call(app: App) -> Text {
 
 pub fn answers_left(app: App) -> Text {
   left = "{app.game.answers().size.with_noun("answer", "answers")} left"
-  if app.game.has_taken_hint { return "{left}. After a hint, this turn won't score." }
+  if app.game.has_taken_hint() { return "{left}. After a hint, this turn won't score." }
   if app.shown_cube() is some(key) { "{left}. Step on {capital(key)} for ice." } else { left }
 }
 
