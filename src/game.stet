@@ -97,7 +97,8 @@ pub spec fn Game.is_same_turn(self, other: Game) -> Bool {
   })
 }
 
-// Whether a cube would cool this key.
+// Whether a cube would cool this key. The melting point is README.md's, so that a slip in the
+// constant can't change this too.
 pub spec fn Game.can_cool(self, key: Letter) -> Bool { 0 < @keyboard.heat(key) < 100 }
 
 // Whether this is the earlier game with one cube spent on this key, and no other change.
@@ -160,6 +161,7 @@ pub fn Game.has_taken_hint(self) -> Bool { @turn.has_taken_hint }
 
 // Returns the key that has a cube on show, if any does.
 pub fn Game.shown_cube(self) -> Letter? {
+  // The limit of three is README.md's, so that a slip in max_ice can't change the claim too.
   claim result == if not @turn.has_taken_hint and @ice < 3 { @turn.cube } else { none }
 
   // An answer of this turn wins it.
