@@ -1,23 +1,13 @@
 // The built-in categories, whose answers are in words/.
-import ./plural { is_plural, plurals }
+import ./plural { PluralRule, is_plural, plurals }
 
 // `call` finishes the sentence "Name …".
-pub data Category {
-  call: Text,
-  words: List<Text>,
-  takes_plurals: Bool = true,
-  // Only a job's final MAN becomes MEN, so there are FIREMEN but no HUMEN.
-  lists_jobs: Bool = false,
-}
+pub data Category { call: Text, words: List<Text>, plural_rule: PluralRule = :ordinary }
 
 // Whether this word is a way to give that listed answer. A word that's listed is only ever itself.
 pub spec fn Category.spells(self, word: Str, listed: Str) -> Bool {
   @words.has(listed)
-    and if @words.has(word) {
-      word == listed
-    } else {
-      @takes_plurals and is_plural(word, listed, @lists_jobs)
-    }
+    and if @words.has(word) { word == listed } else { is_plural(word, listed, @plural_rule) }
 }
 
 // Returns the listed answers that a word can stand for. AXES stands for both AX and AXE.
@@ -29,9 +19,7 @@ pub fn Category.listed_answers_for(self, word: Str) -> List<Text> {
 }
 
 // Returns the plurals that this category takes for one of its answers.
-pub fn Category.plurals_of(self, listed: Str) -> List<Text> {
-  if @takes_plurals { plurals(listed, @lists_jobs) } else { [] }
-}
+pub fn Category.plurals_of(self, listed: Str) -> List<Text> { plurals(listed, @plural_rule) }
 
 const animals: [u8] = embed "words/animals.txt"
 const body: [u8] = embed "words/body.txt"
@@ -53,11 +41,11 @@ pub const built_in: List<Category> = [
   from_file("a part of the body", body),
   from_file("something to wear", clothing),
   from_file("a color", colors),
-  Category { ..from_file("a country", countries), takes_plurals: false },
+  Category { ..from_file("a country", countries), plural_rule: :no_plurals },
   from_file("a dish or a snack", food),
   from_file("something in a home", household),
   from_file("a musical instrument", instruments),
-  Category { ..from_file("a job", jobs), lists_jobs: true },
+  Category { ..from_file("a job", jobs), plural_rule: :jobs },
   from_file("a tree, a flower or an herb", plants),
   from_file("a fruit or a vegetable", produce),
   from_file("a sport or a game", sports),

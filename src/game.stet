@@ -242,7 +242,7 @@ pub fn Game.play(edit self, word: Str) {
   // Nothing gets through but a listed word, or its plural where the category takes them.
   claim if succeeds {
     (old self).category() is some(category) and any listed in category.words {
-      word == listed or (category.takes_plurals and is_plural(word, listed, category.lists_jobs))
+      word == listed or is_plural(word, listed, category.plural_rule)
     }
   }
 

@@ -86,7 +86,7 @@ test "a plural doesn't keep the game going if it needs lava, is used or isn't ta
   for word in played.words() { game.play(word) }
   expect game.category() is none
 
-  country = Category { call: "a country", words: ["yyyyy", "italy"], takes_plurals: false }
+  country = Category { call: "a country", words: ["yyyyy", "italy"], plural_rule: :no_plurals }
   game = Game.new(Frozen.of([country]), :qwerty, 0)
   game.play("yyyyy")
   expect game.category() is none
@@ -296,7 +296,7 @@ test "a game agrees with a list on paper where answers and plurals overlap, and 
     Category {
       call: "a country",
       words: ["flies", "chad", "yyyyy", "italy"],
-      takes_plurals: false,
+      plural_rule: :no_plurals,
     },
   ]
 
@@ -313,7 +313,7 @@ test "a game agrees with a list on paper as the singulars of irregular plurals m
       call: "an animal",
       words: ["uuuuu", "mouse", "grouse", "calf", "ox", "fox", "yeoman"],
     },
-    Category { call: "a job", words: ["aaaaa", "yeoman", "midwife", "chef"], lists_jobs: true },
+    Category { call: "a job", words: ["aaaaa", "yeoman", "midwife", "chef"], plural_rule: :jobs },
   ]
 
   check_plurals(lists, seed, answers_to_try: 7)

@@ -1,13 +1,21 @@
 // How plurals are spelled: the regular ones, and the few irregular ones that the game takes.
 
-// Returns a word's plurals. One that has an irregular plural keeps its regular one too.
-pub fn plurals(word: Str, is_job: Bool = false) -> List<Text> {
-  claim every other: Text { result.has(other) == is_plural(other, word, is_job) }
+// Which plurals a category takes.
+pub type PluralRule =
+  | no_plurals
+  | ordinary
+  // The ordinary ones, and MEN for a final MAN. So there are FIREMEN, but no HUMEN.
+  | jobs
 
+// Returns a word's plurals. One that has an irregular plural keeps its regular one too.
+pub fn plurals(word: Str, rule: PluralRule) -> List<Text> {
+  claim every other: Text { result.has(other) == is_plural(other, word, rule) }
+
+  if rule is :no_plurals { return [] }
   var all = regular_plurals(word)
   if irregular_plural(word) is some(irregular) { all.push(irregular) }
   if word.strip_suffix("knife") is some(stem) { all.push(stem + "knives") }
-  if is_job and word.strip_suffix("man") is some(stem) { all.push(stem + "men") }
+  if rule is :jobs and word.strip_suffix("man") is some(stem) { all.push(stem + "men") }
   all
 }
 
@@ -45,11 +53,18 @@ fn ends_in_hiss(word: Str) -> Bool {
 }
 
 // This is README.md's rule. It shares nothing with the code, so that one slip can't change both.
-pub spec fn is_plural(word: Str, singular: Str, is_job: Bool) -> Bool {
+pub spec fn is_plural(word: Str, singular: Str, rule: PluralRule) -> Bool {
+  match rule {
+    :no_plurals => false
+    :ordinary => is_ordinary_plural(word, singular)
+    :jobs => is_ordinary_plural(word, singular) or has_new_ending(word, singular, "man", "men")
+  }
+}
+
+spec fn is_ordinary_plural(word: Str, singular: Str) -> Bool {
   is_regular_plural(word, singular)
     or is_named_plural(word, singular)
     or has_new_ending(word, singular, "knife", "knives")
-    or (is_job and has_new_ending(word, singular, "man", "men"))
 }
 
 spec fn is_regular_plural(word: Str, singular: Str) -> Bool {

@@ -37,7 +37,7 @@ test "a country has no plural, and every other category takes them" {
   expect has_line(refused, "That's not on my list. Try just CHAD. No heat added.")
   expect press(edit app, "\x15BAHAMAS\r").contains("Score 1")
   for category in built_in {
-    expect category.takes_plurals == (category.call != "a country")
+    expect (category.plural_rule is :no_plurals) == (category.call == "a country")
   }
 }
 
