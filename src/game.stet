@@ -312,9 +312,10 @@ pub fn Game.answers(self) -> List<Text> {
   }
 
   category = @category() else return []
-  words = @finder().listed_answers(category)
+  finder = @finder()
+  words = finder.listed_answers(category)
   if not words.is_empty() { return words }
-  category.words.filter_map(listed => @finder().plural_of(listed, category))
+  category.words.filter_map(listed => finder.plural_of(listed, category))
 }
 
 // Returns one of the answers, or none if the game is over. It's any answer and not the coolest, and
@@ -343,6 +344,7 @@ pub fn Game.take_hint(edit self) -> Text? {
   word
 }
 
+// Partway through a turn, the claims on Game don't hold, so this can't be called there.
 fn Game.finder(self) -> WordFinder { WordFinder { keyboard: @keyboard, used_up: @used_up } }
 
 // Calls one of the categories at these positions, and places its cube. Plurals have no say in that.

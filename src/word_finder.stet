@@ -4,7 +4,7 @@ import ./keyboard { Keyboard, melting_point }
 import ./layout { Letter }
 
 // A word is ruled out by a melted key, or by being used up.
-pub data WordFinder { keyboard: Keyboard, used_up: [Text] }
+pub data WordFinder { keyboard: read Keyboard, used_up: [Text] }
 
 pub spec fn is_playable(word: Str, keyboard: Keyboard, used_up: [Text]) -> Bool {
   not used_up.has(word) and every byte in word.bytes {
