@@ -135,11 +135,13 @@ aren't proved, and quick keys after Esc can still be lost, or be read as the Ent
 
 **Ice**
 - A cube that's on show can be won this turn, and Enter wins it exactly when the word is accepted
-  and uses its key. None is on show after a hint or while you hold three, which is the most you can.
+  and uses its key. None is on show after a hint or while you hold three, and you never hold more.
 - For given answers and heat, the cube's key is chosen by the rule above.
-- Cooling, passing and canceling do what "Ice" says. Within a game, you lose a cube only for a key
-  that got cooler or a category that was passed. Spending ice never melts a key, brings one back or
-  ends the game.
+- At "Use an ice cube?", a letter whose key is neither lava nor at 0° cools it as described, and
+  Space passes exactly when another category can be answered. Each costs one cube. Any other key
+  leaves the game and your word alone.
+- Within a game, you lose a cube only for a key that got cooler or a category that was passed.
+  Spending ice never melts a key, brings one back or ends the game.
 
 **The course of a game**
 - The category that's called has a word that would be accepted, and Tab types one, in a listed
