@@ -33,8 +33,9 @@ pub fn WordFinder.listed_answers(self, category: Category) -> List<Text> {
 
 // Returns a plural that would be accepted for this listed answer, if there is one.
 pub fn WordFinder.plural_of(self, listed: Str, category: Category) -> Text? {
-  if @used_up.has(listed) { return none }
-  category.plurals_of(listed).first_where(word => @can_play(word))
+  // Lava rules out most of them, so searching the used-up words comes last.
+  plural = try category.plurals_of(listed).first_where(word => @can_play(word))
+  if @used_up.has(listed) { none } else { plural }
 }
 
 // Returns the positions of the categories that still have an answer.
