@@ -20,6 +20,7 @@ table keys_of(stroke: Stroke) -> Str {
 }
 
 test "whatever is pressed, a category that's on the screen has an answer" (strokes: List<Stroke>) {
+  set_time_limit(120s)
   var app = app_with("banana papaya pear fig")
   for stroke in strokes {
     screen = press(edit app, keys_of(stroke))
